@@ -1,0 +1,15 @@
+# Notes
+
+## Open questions about the spec
+- **Which steps are "old"?** Taken as those appended first, whichever episode they're in, even an open one. They go one at a time, and not as whole episodes, since the spec speaks of eviction cutting an episode.
+- **Where does the stride count from?** Taken as the episode's true beginning, less the padding allowed there. Counting from the oldest stored step would move every window at each eviction.
+- **What is a padding policy?** Taken as the most padding that a window may have at each end. What fills that padding is chosen at each fetch.
+- **What if a producer stops before the true end?** The spec doesn't say. It can abandon its episode, which keeps its steps and is never padded at its end.
+
+## Rules that must always hold
+1. A window holds consecutive steps of one episode, just as I appended them.
+2. A window never includes an evicted step.
+3. The indexes cover every valid window exactly once.
+4. Padding appears only at an episode's true beginning or end, never where eviction cut it or where its producer is still writing, and the mask marks exactly the real steps.
+5. A handle tells me whether any step of its window has been evicted, and never leads to other steps.
+6. The store never holds more steps than its capacity, and evicts only its oldest step, only when it's full.

@@ -1,0 +1,2 @@
+# episodes
+A bounded store of interleaved episodes, which numbers their fixed-length windows.
