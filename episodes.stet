@@ -1,3 +1,12 @@
 // A bounded store of interleaved episodes, which numbers their fixed-length windows.
 
 pub module
+
+import ./shape
+
+pub type Status = shape.Status
+
+pub type Extent = shape.Extent
+
+pub type Shape = shape.Shape
+pub type BadShape = shape.BadShape

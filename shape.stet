@@ -1,0 +1,98 @@
+// The arithmetic of windows within one episode.
+//
+// A position counts steps from the episode's true beginning, so eviction never changes it. Padding
+// before the beginning has negative positions.
+
+// Only a finished episode has a true end. An abandoned one just stops.
+pub type Status = open | finished | abandoned
+
+// What's stored of an episode: the positions in `first..end`. Those before `first` were evicted.
+pub data Extent { first: Size, end: Size, status: Status } where first <= end
+
+// How windows are cut. They start at `-pad_before`, and every `stride` positions from there.
+// Padding is shorter than the window, or else some windows would hold no step at all.
+pub type Shape {
+  pub readonly length: Size,
+  pub readonly stride: Size,
+  pub readonly pad_before: Size,
+  pub readonly pad_after: Size,
+} where stride >= 1 and pad_before < length and pad_after < length
+
+pub type BadShape = length(Int) | stride(Int) | pad_before(Int) | pad_after(Int)
+
+pub BadShape is Shown {
+  fn text(self) -> Text {
+    match self {
+      :length(n) => "length must be from 1 to 2^56, but is {n}"
+      :stride(n) => "stride must be from 1 to 2^56, but is {n}"
+      :pad_before(n) => "pad_before must be from 0 to length - 1, but is {n}"
+      :pad_after(n) => "pad_after must be from 0 to length - 1, but is {n}"
+    }
+  }
+}
+
+// `pad_before` and `pad_after` are the most padding that a window may have at each end.
+pub fn Shape.new(length: Int, stride: Int = 1, pad_before: Int = 0, pad_after: Int = 0) -> Shape
+    fails BadShape {
+  claim succeeds
+    == (1 <= length <= 1 << 56
+      and 1 <= stride <= 1 << 56
+      and 0 <= pad_before < length
+      and 0 <= pad_after < length)
+  claim if succeeds {
+    result.length == length
+      and result.stride == stride
+      and result.pad_before == pad_before
+      and result.pad_after == pad_after
+  }
+
+  if length == 0 or Size.of(length) is none { fail :length(length) }
+  if stride == 0 or Size.of(stride) is none { fail :stride(stride) }
+  if not 0 <= pad_before < length { fail :pad_before(pad_before) }
+  if not 0 <= pad_after < length { fail :pad_after(pad_after) }
+  Shape { length, stride, pad_before, pad_after }
+}
+
+// The definition of a valid window. It starts on the stride, has no more padding than is allowed,
+// holds at least one stored step, and reaches no evicted one.
+pub spec fn Shape.allows(self, extent: Extent, start: Int) -> Bool {
+  (start + @pad_before) % @stride == 0
+    and start >= -@pad_before
+    and start + @length <= extent.end + (if extent.status is :finished { @pad_after } else { 0 })
+    and max(start, extent.first) < min(start + @length, extent.end)
+    and (extent.first == 0 or start >= extent.first)
+}
+
+// Where an episode's windows start: at `first`, and then `count - 1` more times, a stride apart.
+pub data Starts { first: Int, count: Int } where count >= 0
+
+pub fn starts_in(extent: Extent, shape: Shape) -> Starts {
+  claim never panics
+
+  skipped = if extent.first == 0 {
+    0
+  } else {
+    (extent.first + shape.pad_before).ceil_div(shape.stride)
+  }
+
+  first = skipped * shape.stride - shape.pad_before
+  padded_end = extent.end + if extent.status is :finished { shape.pad_after } else { 0 }
+  slack = padded_end - shape.length - first
+  Starts {
+    first,
+    count: if slack < 0 or extent.first == extent.end { 0 } else { slack / shape.stride + 1 },
+  }
+}
+
+pub proof fn each_start_is_valid(extent: Extent, shape: Shape, offset: Int) {
+  require 0 <= offset < starts_in(extent, shape).count
+  claim shape.allows(extent, starts_in(extent, shape).first + offset * shape.stride)
+}
+
+pub proof fn no_start_is_missed(extent: Extent, shape: Shape, start: Int) {
+  require shape.allows(extent, start)
+
+  spec starts = starts_in(extent, shape)
+  spec offset = (start - starts.first) / shape.stride
+  claim 0 <= offset < starts.count and start == starts.first + offset * shape.stride
+}
