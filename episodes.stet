@@ -3,6 +3,7 @@
 pub module
 
 import ./shape
+import ./store
 
 pub type Status = shape.Status
 
@@ -10,3 +11,5 @@ pub type Extent = shape.Extent
 
 pub type Shape = shape.Shape
 pub type BadShape = shape.BadShape
+pub type EpisodeId = store.EpisodeId
+pub type NotOpen = store.NotOpen

@@ -1,0 +1,40 @@
+test "the step that arrived first is evicted, whichever episode it's in" {
+  var store = Store<Text>.new(2)
+  a = store.open()
+  b = store.open()
+  expect store.append(b, "b0") is none and store.append(a, "a0") is none
+  expect store.append(a, "a1") == b
+  expect store.append(b, "b1") == a
+  expect store.size() == 2
+  expect store.step(a, 0) is none and store.step(a, 1) == "a1"
+  expect store.step(b, 0) is none and store.step(b, 1) == "b1"
+  expect store.step(a, each(Int.min_value(), -1, 2, Int.max_value())) is none
+}
+
+test "an episode is forgotten once it's both closed and empty" {
+  var store = Store<Int>.new(1)
+  a = store.open()
+  b = store.open()
+  c = store.open()
+  _ = store.append(a, 0)
+  _ = store.append(b, 0)
+  store.close(b, :finished)
+  _ = store.append(c, 0)
+  expect store.extent(a) == Extent { first: 1, end: 1, status: :open }
+  expect store.extent(b) is none
+  store.close(a, :abandoned)
+  expect store.episodes.keys() == [c]
+  expect store.open().number == 3
+}
+
+test "a closed episode refuses more, and nothing is evicted for that" {
+  var store = Store<Int>.new(1)
+  id = store.open()
+  _ = store.append(id, 7)
+  status = each(Status.finished, Status.abandoned)
+  store.close(id, status)
+  expect store.append(id, 8) fails NotOpen { .. }
+  expect store.close(id, :finished) fails NotOpen { .. }
+  expect store.step(id, 0) == 7 and store.extent(id) == Extent { first: 0, end: 1, status }
+  expect "{NotOpen { episode: id }}" == "episode 0 isn't open"
+}
