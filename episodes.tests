@@ -1,0 +1,64 @@
+fn Ring.append_all<Step: Owned + Copy>(edit self, episode: EpisodeId, steps: [Step]) {
+  for step in steps { @append(episode, step) }
+}
+
+// The episode's number and the start of each window, by index.
+fn places(ring: Ring<Int>) -> List<(Int, Int)> {
+  List.filled_by(ring.window_count(), index => {
+    handle = ring.locate(index) else panic("the index is in range")
+    (Int(handle.episode.number), handle.start)
+  })
+}
+
+test "windows are numbered by episode and then by start, however their steps arrived" {
+  var ring = Ring<Int>.new(10, Shape(2))
+  a = ring.open()
+  b = ring.open()
+  for episode in [b, a, b, b, a, a] { ring.append(episode, 0) }
+  expect places(ring) == [(0, 0), (0, 1), (1, 0), (1, 1)]
+  expect ring.locate(each(Int.min_value(), -1, 4, Int.max_value())) is none
+}
+
+test "one producer's append can take a window from another" {
+  var ring = Ring<Int>.new(3, Shape(2, pad_before: 1))
+  a = ring.open()
+  ring.append_all(a, [1, 2, 3])
+  expect places(ring) == [(0, -1), (0, 0), (0, 1)]
+  b = ring.open()
+  ring.append(b, 9)
+  expect places(ring) == [(0, 1), (1, -1)]
+}
+
+test "finishing adds the padded windows at the end, and abandoning doesn't" {
+  var ring = Ring<Int>.new(10, Shape(2, pad_after: 1))
+  a = ring.open()
+  b = ring.open()
+  for episode in [a, b] { ring.append_all(episode, [1, 2]) }
+  expect places(ring) == [(0, 0), (1, 0)]
+  ring.finish(a)
+  ring.abandon(b)
+  expect ring.abandon(a) fails NotOpen { .. }
+  expect ring.finish(b) fails NotOpen { .. }
+  expect ring.append(each(a, b), 3) fails NotOpen { .. }
+  expect places(ring) == [(0, 0), (0, 1), (1, 0)]
+}
+
+test "a capacity is refused if it holds nothing, or could have too many windows to number" {
+  expect Ring<Int>.new(each(0, -1, Int.min_value(), 1 << 62), Shape(2)) fails BadCapacity { .. }
+  expect Ring<Int>.new((1 << 62) - 1, Shape(2)).window_count() == 0
+}
+
+test "nearly 2^63 windows can be numbered" {
+  length = 1 << 56
+  var ring = Ring<Int>.new(127, Shape(length, pad_before: length - 1, pad_after: length - 1))
+  for step in 0..300 {
+    episode = ring.open()
+    ring.append(episode, step)
+    ring.finish(episode)
+  }
+
+  expect ring.window_count() == 127 * length
+  expect ring.locate(127 * length - 1) is some(last)
+    and last.episode.number == 299
+    and last.start == 0
+}

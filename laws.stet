@@ -1,0 +1,28 @@
+// Laws that relate several calls on a Ring.
+
+part of episodes
+
+// Indexes follow the order of episodes and then of starts, so no window has two.
+pub proof fn no_window_is_numbered_twice(ring: Ring<Int>, earlier: Int, later: Int) {
+  require earlier < later
+  claim if ring.locate(earlier) is some(a) and ring.locate(later) is some(b) {
+    a.episode.number < b.episode.number or (a.episode == b.episode and a.start < b.start)
+  }
+
+  if 0 <= earlier and later < ring.window_count() { finds_in_order(ring.numbering, earlier, later) }
+}
+
+pub proof fn every_valid_window_is_numbered(ring: Ring<Int>, episode: EpisodeId, start: Int) {
+  require ring.extent(episode) is some(extent) and ring.shape.allows(extent, start)
+  claim any index in 0..ring.window_count() {
+    ring.locate(index) is some(handle) and handle.episode == episode and handle.start == start
+  }
+
+  if ring.extent(episode) is some(extent) and ring.numbering.episodes.find(episode) is some(at) {
+    offset = (start - starts_in(extent, ring.shape).first) / ring.shape.stride
+    shapes.no_start_is_missed(extent, ring.shape, start)
+    finds_every_window(ring.numbering, at, offset)
+    index = ring.numbering.first_index(at) + offset
+    prove ring.locate(index) is some(handle) and handle.episode == episode and handle.start == start
+  }
+}

@@ -1,0 +1,82 @@
+// Numbers the windows of many episodes in a row, given how many each of them has.
+
+import ./store { EpisodeId }
+import ./tally { Tally, prefix }
+
+// The episodes are in the order that they were opened, and the tally has a count for each.
+pub type Numbering { pub readonly episodes: List<EpisodeId>, tally: Tally }
+  where episodes.size == tally.counts.size
+  claim every later in 0..@episodes.size {
+    every earlier in 0..later { @episodes[earlier].number < @episodes[later].number }
+  }
+
+pub fn Numbering.new() -> Numbering { Numbering { episodes: [], tally: Tally() } }
+
+pub fn Numbering.total(self) -> Int { @tally.total }
+
+pub spec fn Numbering.counts(self) -> [Int] { @tally.counts }
+
+// The index of the first window of `episodes[at]`.
+pub spec fn Numbering.first_index(self, at: Int) -> Int { prefix(@counts(), at) }
+
+pub fn Numbering.push(edit self, episode: EpisodeId, count: Int) {
+  require count >= 0
+  proved require every listed in @episodes { listed.number < episode.number }
+  claim @episodes == old @episodes + [episode] and @counts() == old @counts() + [count]
+
+  @episodes.push(episode)
+  @tally.push(count)
+}
+
+pub fn Numbering.set(edit self, episode: EpisodeId, count: Int) {
+  require count >= 0
+  proved require @episodes.has(episode)
+  claim @episodes == old @episodes
+  claim every at, listed in @episodes {
+    @counts()[at] == if listed == episode { count } else { (old @counts())[at] }
+  }
+
+  @tally.set(@episodes.partition_point(listed => listed.number < episode.number), count)
+}
+
+// Returns the episode that has this window, and how many of that episode's windows come before it.
+pub fn Numbering.find(self, index: Int) -> (EpisodeId, Int) {
+  require 0 <= index < @total()
+  claim any at, listed in @episodes { listed == result.0 and 0 <= result.1 < @counts()[at] }
+
+  (row, offset) = @tally.find(index)
+  (@episodes[row], offset)
+}
+
+pub proof fn finds_in_order(numbering: Numbering, earlier: Int, later: Int) {
+  require 0 <= earlier < later < numbering.total()
+
+  spec a = numbering.find(earlier)
+  spec b = numbering.find(later)
+  claim a.0.number < b.0.number or (a.0 == b.0 and a.1 < b.1)
+
+  prefix_grows(
+    numbering.counts(),
+    numbering.tally.find(later).0 + 1,
+    numbering.tally.find(earlier).0,
+  )
+}
+
+pub proof fn finds_every_window(numbering: Numbering, at: Int, offset: Int) {
+  require 0 <= at < numbering.episodes.size, 0 <= offset < numbering.counts()[at]
+
+  spec index = numbering.first_index(at) + offset
+  claim 0 <= index < numbering.total() and numbering.find(index) == (numbering.episodes[at], offset)
+
+  counts = numbering.counts()
+  prefix_grows(counts, 0, at)
+  prefix_grows(counts, at + 1, counts.size)
+  found = numbering.tally.find(index).0
+  prefix_grows(counts, found + 1, at)
+  prefix_grows(counts, at + 1, found)
+}
+
+proof fn prefix_grows(counts: [Int], fewer: Int, more: Int) {
+  require every count in counts { count >= 0 }
+  claim if 0 <= fewer <= more <= counts.size { prefix(counts, fewer) <= prefix(counts, more) }
+}
