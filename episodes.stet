@@ -9,7 +9,7 @@ part laws
 
 import ./numbering { Numbering, finds_every_window, finds_in_order }
 import ./shape as shapes { starts_in }
-import ./store as stores { Store }
+import ./store as stores { Episode, Store }
 
 pub type Shape = shapes.Shape
 pub type BadShape = shapes.BadShape
@@ -40,6 +40,13 @@ pub type Handle {
 } where start <= first < end and end - length <= start
 
 pub Handle is Equal
+
+// A copy of one window. Both lists have its full length, and the mask is true for a real step and
+// false for padding.
+pub data Window<Step: Owned> { steps: List<Step>, mask: List<Bool>, handle: Handle }
+
+// What a window's padding holds: copies of the nearest real step, or a value that you give.
+pub type Fill<Step: Owned> = edge | constant(Step)
 
 // The capacity is less than 1, or is so large that the number of windows might not fit in an Int.
 pub data BadCapacity { capacity: Int, length: Int }
@@ -148,6 +155,85 @@ pub fn Ring.locate(self, index: Int) -> Handle? {
   start = starts_in(extent, @shape).first + offset * @shape.stride
   length = @shape.length
   Handle { episode, start, length, first: max(start, 0), end: min(start + length, extent.end) }
+}
+
+// Copies out the window at `index`, or returns none if that's outside `0..window_count()`.
+pub fn Ring.window<Step: Owned + Copy>(
+  self,
+  index: Int,
+  fill: Fill<Step> = :edge,
+) -> Window<Step>? {
+  claim (result is not none) == (0 <= index < @window_count())
+  claim if result is some(window) {
+    @locate(index) == window.handle and @is_true_copy(window, fill)
+  }
+
+  // Padding is only before a beginning that's still stored, or after the end of a finished episode.
+  claim if result is some(window) {
+    @extent(window.handle.episode) is some(extent) and every slot, is_real in window.mask {
+      is_real
+        or (window.handle.start + slot < 0 and extent.first == 0)
+        or (window.handle.start + slot >= extent.end and extent.status is :finished)
+    }
+  }
+
+  @fetch(try @locate(index), fill)
+}
+
+// Whether any step of this window has been evicted.
+pub fn Ring.is_evicted(self, handle: Handle) -> Bool {
+  claim result
+    == any position in handle.first..handle.end { @step(handle.episode, position) is none }
+
+  extent = @extent(handle.episode) else return true
+  handle.first < extent.first or handle.end > extent.end
+}
+
+// Copies out the window that a handle names, or returns none if any of its steps has been evicted.
+pub fn Ring.fetch<Step: Owned + Copy>(
+  self,
+  handle: Handle,
+  fill: Fill<Step> = :edge,
+) -> Window<Step>? {
+  claim (result is none) == @is_evicted(handle)
+  claim if result is some(window) { window.handle == handle and @is_true_copy(window, fill) }
+
+  if @is_evicted(handle) { return none }
+  copy_window(@store.episodes[handle.episode], handle, fill)
+}
+
+// Each slot has the step that the handle's episode has at that position, or else is masked and
+// filled.
+pub spec fn Ring.is_true_copy(self, window: Window<Step>, fill: Fill<Step>) -> Bool {
+  handle = window.handle
+  window.steps.size == handle.length
+    and window.mask.size == handle.length
+    and every slot, step in window.steps {
+      window.mask[slot] == (handle.first <= handle.start + slot < handle.end)
+        and if not window.mask[slot] and fill is :constant(value) {
+          identical(step, value)
+        } else {
+          identical(
+            some(step),
+            @step(handle.episode, min(max(handle.start + slot, handle.first), handle.end - 1)),
+          )
+        }
+    }
+}
+
+fn copy_window<Step: Owned + Copy>(
+  episode: Episode<Step>,
+  handle: Handle,
+  fill: Fill<Step>,
+) -> Window<Step> {
+  mask = List.filled_by(handle.length, slot => handle.first <= handle.start + slot < handle.end)
+  steps = List<Step>.filled_by(handle.length, slot => match fill {
+    :constant(value) if not mask[slot] => value
+    else =>
+      episode.steps[(handle.start + slot).clamp(handle.first, handle.end - 1) - episode.evicted]
+  })
+
+  Window { steps, mask, handle }
 }
 
 fn count_windows(extent: Extent?, shape: Shape) -> Int {

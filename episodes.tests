@@ -62,3 +62,42 @@ test "nearly 2^63 windows can be numbered" {
     and last.episode.number == 299
     and last.start == 0
 }
+
+test "a window that's longer than its episode is padded and masked at both ends" {
+  var ring = Ring<Text>.new(10, Shape(4, pad_before: 1, pad_after: 1))
+  episode = ring.open()
+  ring.append_all(episode, ["a", "b"])
+  expect ring.window(0) is none
+  ring.finish(episode)
+  expect ring.window(0)?.steps == ["a", "a", "b", "b"]
+  expect ring.window(0, :constant("-"))?.steps == ["-", "a", "b", "-"]
+  expect ring.window(0)?.mask == [false, true, true, false]
+  expect ring.window(each(-1, 1)) is none
+}
+
+test "a handle follows its window as the indexes move, until one of its steps is evicted" {
+  var ring = Ring<Int>.new(3, Shape(2))
+  episode = ring.open()
+  ring.append_all(episode, [10, 11, 12])
+  window = ring.window(1) else panic("there are two windows")
+  ring.append(episode, 13)
+  expect ring.window(0) == window and ring.fetch(window.handle) == window
+  expect not ring.is_evicted(window.handle)
+  ring.append(episode, 14)
+  expect ring.is_evicted(window.handle) and ring.fetch(window.handle) is none
+  expect window.steps == [11, 12]
+}
+
+test "a handle doesn't lead to the episode that replaces its own" {
+  var ring = Ring<Int>.new(1, Shape(1))
+  gone = ring.open()
+  ring.append(gone, 5)
+  ring.finish(gone)
+  handle = ring.locate(0) else panic("there's one window")
+  for _ in 0..20 {
+    episode = ring.open()
+    ring.append(episode, 5)
+    ring.finish(episode)
+    expect ring.is_evicted(handle) and ring.locate(0) != handle
+  }
+}

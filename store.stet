@@ -14,17 +14,17 @@ pub NotOpen is Shown {
   fn text(self) -> Text { "episode {@episode.number} isn't open" }
 }
 
-type Episode<Step: Owned> {
+pub type Episode<Step: Owned> {
   status: Status = :open,
-  evicted: Size = 0,
-  steps: Deque<Step> = Deque(),
+  pub readonly evicted: Size = 0,  // This is also the position of `steps[0]`.
+  pub readonly steps: Deque<Step> = Deque(),
   peak_size: Size = 0,  // The most steps that it has held since it last gave memory back.
 } where evicted + steps.size <= 1 << 56
 
 pub type Store<Step: Owned> {
   pub readonly capacity: Int,
   pub readonly opened: Size,
-  episodes: Map<EpisodeId, Episode<Step>>,
+  pub readonly episodes: Map<EpisodeId, Episode<Step>>,
   arrivals: Deque<EpisodeId>,  // The episode of each stored step, oldest first.
 } where capacity >= 1
   claim @arrivals.size <= @capacity
