@@ -1,0 +1,156 @@
+// Compares the package with a model that keeps every step, pads each episode and slides along it.
+
+import episodes { EpisodeId, Handle, NotOpen, Ring, Shape, Window }
+
+data Settings { length: Int, stride: Int, pad_before: Int, pad_after: Int }
+
+// A step's value is its place in the order of arrival, so no two steps are alike.
+type Run { steps: List<Int> = [], is_open: Bool = true, is_finished: Bool = false }
+type Model { capacity: Int, settings: Settings, runs: List<Run> = [], appended: Int = 0 }
+
+const padding = -1
+
+fn Model.is_evicted(self, cell: Int) -> Bool { cell != padding and cell < @appended - @capacity }
+
+fn Model.windows(self) -> List<List<Int>> {
+  var windows = List<List<Int>>()
+  for run in @runs {
+    after = if run.is_finished { @settings.pad_after } else { 0 }
+    row = List.filled(@settings.pad_before, padding) + run.steps + List.filled(after, padding)
+    var start = 0
+    while start + @settings.length <= row.size {
+      cells = row[start..start + @settings.length]
+      if cells.any(cell => cell != padding) and not cells.any(cell => @is_evicted(cell)) {
+        windows.push(cells)
+      }
+
+      start += @settings.stride
+    }
+  }
+
+  windows
+}
+
+// A ring and a model that are given the same calls. `seen` has each window that was ever fetched.
+type Pair {
+  ring: Ring<Int>,
+  model: Model,
+  ids: List<EpisodeId> = [],
+  seen: Map<Handle, Window<Int>> = Map(),
+}
+
+fn shape_of(settings: Settings) -> Shape {
+  Shape(settings.length, settings.stride, settings.pad_before, settings.pad_after)
+}
+
+fn Pair.new(capacity: Int, settings: Settings) -> Pair {
+  Pair { ring: Ring<Int>.new(capacity, shape_of(settings)), model: Model { capacity, settings } }
+}
+
+fn Pair.open(edit self) -> Int {
+  @ids.push(@ring.open())
+  @model.runs.push(Run {})
+  @ids.size - 1
+}
+
+fn Pair.append(edit self, run: Int) {
+  if not @model.runs[run].is_open {
+    expect @ring.append(@ids[run], 0) fails NotOpen { .. }
+    return
+  }
+
+  @ring.append(@ids[run], @model.appended)
+  @model.runs[run].steps.push(@model.appended)
+  @model.appended += 1
+}
+
+fn Pair.close(edit self, run: Int, is_finished: Bool) {
+  if is_finished { @ring.finish(@ids[run]) } else { @ring.abandon(@ids[run]) }
+  @model.runs[run].is_open = false
+  @model.runs[run].is_finished = is_finished
+}
+
+fn Pair.compare(edit self) {
+  expected = @model.windows()
+  expect @ring.size() == min(@model.appended, @model.capacity)
+  expect @ring.window_count() == expected.size and @ring.window(expected.size) is none
+  for index, cells in expected {
+    window = @ring.window(index, :constant(padding)) else panic("the index is in range")
+    expect window.steps == cells and window.mask == cells.map(cell => cell != padding)
+    expect @ring.window(index)?.steps == with_edges_repeated(cells)
+    expect @seen.get_or_insert(window.handle, window) == window
+  }
+
+  for handle, window in @seen {
+    is_evicted = window.steps.any(cell => @model.is_evicted(cell))
+    expect @ring.is_evicted(handle) == is_evicted
+    expect @ring.fetch(handle, :constant(padding)) == if is_evicted { none } else { some(window) }
+  }
+}
+
+fn with_edges_repeated(cells: [Int]) -> List<Int> {
+  var nearest = cells.first_where(cell => cell != padding) else panic("a window has a step")
+  var filled = List<Int>()
+  for cell in cells {
+    if cell != padding { nearest = cell }
+    filled.push(nearest)
+  }
+
+  filled
+}
+
+type Small = Int where 1 <= it <= 5
+type Capacity = Int where 1 <= it <= 16
+type Producer = Int where 0 <= it < 3
+
+// Every draw gives valid settings, and every small setting has a draw.
+data Draw { length: Small, stride: Small, before: Small, after: Small }
+
+fn Draw.settings(self) -> Settings {
+  Settings {
+    length: @length,
+    stride: @stride,
+    pad_before: @before % @length,
+    pad_after: @after % @length,
+  }
+}
+
+// A producer opens a new episode whenever it closes one. `append_to_any` may pick a closed one.
+type Action = append(Producer, Small) | append_to_any(u8) | close(Producer, Bool)
+
+fn play(capacity: Int, settings: Settings, actions: [Action]) {
+  var pair = Pair(capacity, settings)
+  var runs = [pair.open(), pair.open(), pair.open()]
+  for action in actions {
+    match action {
+      :append(producer, count) => for _ in 0..count { pair.append(runs[producer]) }
+      :append_to_any(pick) => pair.append(Int(pick) % pair.ids.size)
+      :close(producer, is_finished) => {
+        pair.close(runs[producer], is_finished)
+        runs[producer] = pair.open()
+      }
+    }
+
+    pair.compare()
+  }
+}
+
+test "it agrees with the model" (capacity: Capacity, draw: Draw, actions: List<Action>) {
+  play(capacity, draw.settings(), actions)
+}
+
+test "it agrees through a long run, in which one slow episode outlives many others" {
+  var actions = List<Action>()
+  for turn in 0..300 {
+    producer = 1 + turn % 2
+    actions.push(:append(producer, 1 + turn % 5))
+    if turn % 3 == 0 { actions.push(:close(producer, turn % 7 != 0)) }
+    if turn % 23 == 0 { actions.push(:append(0, 5)) }
+  }
+
+  play(
+    each(1, 7, 40),
+    Settings { length: 4, stride: each(1, 3), pad_before: 2, pad_after: 3 },
+    actions,
+  )
+}
