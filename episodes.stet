@@ -24,9 +24,7 @@ pub type Ring<Step: Owned> { pub readonly shape: Shape, store: Store<Step>, numb
   claim every episode: EpisodeId {
     @store.extent(episode) is none or @numbering.episodes.has(episode)
   }
-  claim every at, episode in @numbering.episodes {
-    @numbering.counts()[at] == count_windows(@store.extent(episode), @shape)
-  }
+  claim has_right_counts(@numbering, @store, @shape)
 
 // Names one window for good, whereas its index changes as steps come and go. The window covers the
 // positions in `start..start + length`. Those in `first..end` are steps, and the rest are padding.
@@ -90,6 +88,11 @@ pub fn Ring.step(self, episode: EpisodeId, position: Int) -> read Step? {
 pub fn Ring.open(edit self) -> EpisodeId {
   claim (old self).extent(result) is none
   claim @extent(result) == Extent { first: 0, end: 0, status: :open }
+
+  // Forgotten episodes are dropped once they outnumber the rest, which spreads the cost thinly.
+  if @numbering.episodes.size > 2 * @store.episodes.size {
+    @numbering = renumbered(@numbering, @store, @shape)
+  }
 
   episode = @store.open()
   @numbering.push(episode, 0)
@@ -234,6 +237,40 @@ fn copy_window<Step: Owned + Copy>(
   })
 
   Window { steps, mask, handle }
+}
+
+// Counts each episode's windows afresh, and leaves out the episodes that the store has forgotten.
+fn renumbered<Step: Owned>(stale: Numbering, store: Store<Step>, shape: Shape) -> Numbering {
+  claim every episode in result.episodes { stale.episodes.has(episode) }
+  claim every episode in stale.episodes {
+    store.extent(episode) is none or result.episodes.has(episode)
+  }
+
+  claim has_right_counts(result, store, shape)
+
+  var fresh = Numbering()
+  for at, episode in stale.episodes {
+    invariant every kept in fresh.episodes { stale.episodes[..at].has(kept) }
+    invariant every done in stale.episodes[..at] {
+      store.extent(done) is none or fresh.episodes.has(done)
+    }
+
+    invariant has_right_counts(fresh, store, shape)
+
+    if store.extent(episode) is some(extent) { fresh.push(episode, count_windows(extent, shape)) }
+  }
+
+  fresh
+}
+
+spec fn has_right_counts<Step: Owned>(
+  numbering: Numbering,
+  store: Store<Step>,
+  shape: Shape,
+) -> Bool {
+  every at, episode in numbering.episodes {
+    numbering.counts()[at] == count_windows(store.extent(episode), shape)
+  }
 }
 
 fn count_windows(extent: Extent?, shape: Shape) -> Int {

@@ -101,3 +101,18 @@ test "a handle doesn't lead to the episode that replaces its own" {
     expect ring.is_evicted(handle) and ring.locate(0) != handle
   }
 }
+
+test "a steady turnover of episodes needs no more bookkeeping, even behind one that stays open" {
+  var ring = Ring<Int>.new(4, Shape(1))
+  idle = ring.open()
+  steps = each(0, 1)
+  for _ in 0..1000 {
+    episode = ring.open()
+    ring.append_all(episode, List.filled(steps, 0))
+    ring.finish(episode)
+    expect ring.store.episodes.size <= 5 and ring.numbering.episodes.size <= 11
+  }
+
+  ring.append(idle, 7)
+  expect ring.window(0)?.steps == [7]
+}
