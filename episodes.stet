@@ -66,6 +66,21 @@ pub fn Ring.new(capacity: Int, shape: Shape) -> Ring<Step> fails BadCapacity {
   Ring { shape, store: Store.new(capacity), numbering: Numbering() }
 }
 
+// Cuts the same steps into other windows, in time that's proportional to the number of episodes.
+// A handle from before still names the window that it did.
+pub fn Ring.set_shape(edit self, shape: Shape) fails BadCapacity {
+  claim succeeds == (@capacity() * shape.length <= Int.max_value())
+  claim if succeeds {
+    @shape == shape and identical(@store, old @store)
+  } else {
+    identical(self, old self)
+  }
+
+  check_capacity(@capacity(), shape)
+  @numbering = renumbered(@numbering, @store, shape)
+  @shape = shape
+}
+
 pub fn Ring.capacity(self) -> Int { @store.capacity }
 
 // The number of steps that are stored.

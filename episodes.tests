@@ -116,3 +116,14 @@ test "a steady turnover of episodes needs no more bookkeeping, even behind one t
   ring.append(idle, 7)
   expect ring.window(0)?.steps == [7]
 }
+
+test "a new shape cuts the stored steps again, and old handles keep their windows" {
+  var ring = Ring<Int>.new(200, Shape(2, pad_before: 1))
+  episode = ring.open()
+  ring.append_all(episode, [1, 2, 3, 4, 5])
+  handle = ring.locate(0) else panic("there are five windows")
+  ring.set_shape(Shape(3, stride: 2))
+  expect ring.set_shape(Shape(1 << 56)) fails BadCapacity { .. }
+  expect ring.window_count() == 2 and ring.window(1)?.steps == [3, 4, 5]
+  expect ring.fetch(handle)?.steps == [1, 1]
+}

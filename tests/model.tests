@@ -70,6 +70,11 @@ fn Pair.close(edit self, run: Int, is_finished: Bool) {
   @model.runs[run].is_finished = is_finished
 }
 
+fn Pair.reshape(edit self, settings: Settings) {
+  @ring.set_shape(shape_of(settings))
+  @model.settings = settings
+}
+
 fn Pair.compare(edit self) {
   expected = @model.windows()
   expect @ring.size() == min(@model.appended, @model.capacity)
@@ -116,7 +121,7 @@ fn Draw.settings(self) -> Settings {
 }
 
 // A producer opens a new episode whenever it closes one. `append_to_any` may pick a closed one.
-type Action = append(Producer, Small) | append_to_any(u8) | close(Producer, Bool)
+type Action = append(Producer, Small) | append_to_any(u8) | close(Producer, Bool) | reshape(Draw)
 
 fn play(capacity: Int, settings: Settings, actions: [Action]) {
   var pair = Pair(capacity, settings)
@@ -125,6 +130,7 @@ fn play(capacity: Int, settings: Settings, actions: [Action]) {
     match action {
       :append(producer, count) => for _ in 0..count { pair.append(runs[producer]) }
       :append_to_any(pick) => pair.append(Int(pick) % pair.ids.size)
+      :reshape(draw) => pair.reshape(draw.settings())
       :close(producer, is_finished) => {
         pair.close(runs[producer], is_finished)
         runs[producer] = pair.open()
