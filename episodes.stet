@@ -25,6 +25,16 @@ pub type Ring<Step: Owned> { pub readonly shape: Shape, store: Store<Step>, numb
     @store.extent(episode) is none or @numbering.episodes.has(episode)
   }
   claim has_right_counts(@numbering, @store, @shape)
+  claim every pub method {
+    @capacity() == (old self).capacity() and @store.follows(old @store)
+  }
+  claim every pub method except [set_shape] { @shape == old @shape }
+  claim every pub method except [append] { @store.has_same_steps(old @store) }
+  claim every pub method except [finish] {
+    every id: EpisodeId {
+      if @extent(id)?.status == :finished { (old self).extent(id)?.status == :finished }
+    }
+  }
 
 // Names one window for good, whereas its index changes as steps come and go. The window covers the
 // positions in `start..start + length`. Those in `first..end` are steps, and the rest are padding.
@@ -118,9 +128,7 @@ pub fn Ring.open(edit self) -> EpisodeId {
 pub fn Ring.append(edit self, episode: EpisodeId, take step: Step) fails NotOpen {
   claim succeeds == ((old self).extent(episode)?.status == :open)
   claim if fails { identical(self, old self) }
-  claim if succeeds and (old self).extent(episode) is some(before) {
-    identical(@step(episode, before.end), some(old step))
-  }
+  claim if succeeds { @store.has_appended(old @store, episode, old step) }
 
   victim = @store.append(episode, step)
   @numbering.set(episode, count_windows(@store.extent(episode), @shape))
@@ -132,6 +140,9 @@ pub fn Ring.append(edit self, episode: EpisodeId, take step: Step) fails NotOpen
 // Closes an episode that has reached its true end, which may then be padded.
 pub fn Ring.finish(edit self, episode: EpisodeId) fails NotOpen {
   claim if succeeds and @extent(episode) is some(extent) { extent.status is :finished }
+  claim every other: EpisodeId {
+    other == episode or @extent(other) == (old self).extent(other)
+  }
 
   @close(episode, :finished)
 }

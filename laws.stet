@@ -26,3 +26,38 @@ pub proof fn every_valid_window_is_numbered(ring: Ring<Int>, episode: EpisodeId,
     prove ring.locate(index) is some(handle) and handle.episode == episode and handle.start == start
   }
 }
+
+type Call =
+  | open
+  | append(EpisodeId, Int)
+  | finish(EpisodeId)
+  | abandon(EpisodeId)
+  | set_shape(Shape)
+
+// Whatever calls follow, a position that has been written keeps its step or loses it for good. So
+// a handle never leads to other steps, and once it's evicted it stays so.
+fn a_step_is_never_replaced(
+  edit ring: Ring<Int>,
+  episode: EpisodeId,
+  position: Int,
+  calls: [Call],
+) {
+  proved require ring.store.is_past(episode, position)
+  claim ring.step(episode, position) is none
+    or ring.step(episode, position) == (old ring).step(episode, position)
+  claim ring.store.is_past(episode, position)
+
+  for call in calls {
+    invariant ring.store.is_past(episode, position)
+    invariant ring.step(episode, position) is none
+      or ring.step(episode, position) == (old ring).step(episode, position)
+
+    match call {
+      :open => _ = ring.open()
+      :append(other, step) => ring.append(other, step) catch _ {}
+      :finish(other) => ring.finish(other) catch _ {}
+      :abandon(other) => ring.abandon(other) catch _ {}
+      :set_shape(shape) => ring.set_shape(shape) catch _ {}
+    }
+  }
+}

@@ -33,6 +33,7 @@ pub type Store<Step: Owned> {
     @arrivals.items().count_of(id) == stored_steps(@episodes, id).size
   }
   claim every _, episode in @episodes { episode.status is :open or episode.steps.size > 0 }
+  claim every pub method { @follows(old self) }
 
 spec fn stored_steps<Step: Owned>(
   episodes: Map<EpisodeId, Episode<Step>>,
@@ -95,29 +96,8 @@ pub fn Store.open(edit self) -> EpisodeId {
 pub fn Store.append(edit self, id: EpisodeId, take step: Step) -> EpisodeId? fails NotOpen {
   claim succeeds == (old self).is_open(id)
   claim if fails { identical(self, old self) }
-
-  // Only the oldest arrival is evicted, and only from a full store.
   claim if succeeds {
-    if (old self).size() < @capacity {
-      result is none and @arrivals.items() == old @arrivals.items() + [id]
-    } else {
-      result is some(oldest) and [oldest] + @arrivals.items() == old @arrivals.items() + [id]
-    }
-  }
-
-  // The step is stored at its episode's end, the victim loses its first, and no other step changes.
-  claim if succeeds {
-    every other: EpisodeId {
-      every position: Int {
-        if other == id and (old self).extent(other)?.end == position {
-          identical(@step(other, position), some(old step))
-        } else if result == other and (old self).extent(other)?.first == position {
-          @step(other, position) is none
-        } else {
-          identical(@step(other, position), (old self).step(other, position))
-        }
-      }
-    }
+    result == (old self).next_victim() and @has_appended(old self, id, old step)
   }
 
   claim if succeeds {
@@ -185,5 +165,47 @@ fn Episode.drop_first(edit self) {
 pub spec fn Store.has_same_steps(self, before: Store<Step>) -> Bool {
   @arrivals.items() == before.arrivals.items() and every id: EpisodeId {
     every position: Int { identical(@step(id, position), before.step(id, position)) }
+  }
+}
+
+// The episode whose step arrived first, if the store is full.
+spec fn Store.next_victim(self) -> EpisodeId? {
+  if @size() < @capacity { none } else { @arrivals.items().first() }
+}
+
+// The step is stored at its episode's end, the victim has lost its first, and no other step
+// changed.
+pub spec fn Store.has_appended(self, before: Store<Step>, id: EpisodeId, step: Step) -> Bool {
+  victim = before.next_victim()
+  arrivals = before.arrivals.items() + [id]
+  @arrivals.items() == (if victim is none { arrivals } else { arrivals[1..] })
+    and every other: EpisodeId {
+      every position: Int {
+        if other == id and before.extent(other)?.end == position {
+          identical(@step(other, position), some(step))
+        } else if victim == other and before.extent(other)?.first == position {
+          @step(other, position) is none
+        } else {
+          identical(@step(other, position), before.step(other, position))
+        }
+      }
+    }
+}
+
+// Whether no step can ever be appended at this position, as its episode is past it or forgotten.
+pub spec fn Store.is_past(self, id: EpisodeId, position: Int) -> Bool {
+  if @extent(id) is some(extent) { position < extent.end } else { id.number < @opened }
+}
+
+// A position that was past stays so, and either keeps its step or loses it.
+pub spec fn Store.follows(self, before: Store<Step>) -> Bool {
+  every id: EpisodeId {
+    every position: Int {
+      if before.is_past(id, position) {
+        @is_past(id, position)
+          and (@step(id, position) is none
+            or identical(@step(id, position), before.step(id, position)))
+      }
+    }
   }
 }
