@@ -277,11 +277,6 @@ fn renumbered<Step: Owned>(stale: Numbering, store: Store<Step>, shape: Shape) -
   var fresh = Numbering()
   for at, episode in stale.episodes {
     invariant every kept in fresh.episodes { stale.episodes[..at].has(kept) }
-    invariant every done in stale.episodes[..at] {
-      store.extent(done) is none or fresh.episodes.has(done)
-    }
-
-    invariant has_right_counts(fresh, store, shape)
 
     if store.extent(episode) is some(extent) { fresh.push(episode, count_windows(extent, shape)) }
   }

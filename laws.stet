@@ -22,8 +22,6 @@ pub proof fn every_valid_window_is_numbered(ring: Ring<Int>, episode: EpisodeId,
     offset = (start - starts_in(extent, ring.shape).first) / ring.shape.stride
     shapes.no_start_is_missed(extent, ring.shape, start)
     finds_every_window(ring.numbering, at, offset)
-    index = ring.numbering.first_index(at) + offset
-    prove ring.locate(index) is some(handle) and handle.episode == episode and handle.start == start
   }
 }
 
@@ -49,8 +47,6 @@ fn a_step_is_never_replaced(
 
   for call in calls {
     invariant ring.store.is_past(episode, position)
-    invariant ring.step(episode, position) is none
-      or ring.step(episode, position) == (old ring).step(episode, position)
 
     match call {
       :open => _ = ring.open()

@@ -69,8 +69,6 @@ pub proof fn finds_every_window(numbering: Numbering, at: Int, offset: Int) {
   claim 0 <= index < numbering.total() and numbering.find(index) == (numbering.episodes[at], offset)
 
   counts = numbering.counts()
-  prefix_grows(counts, 0, at)
-  prefix_grows(counts, at + 1, counts.size)
   found = numbering.tally.find(index).0
   prefix_grows(counts, found + 1, at)
   prefix_grows(counts, at + 1, found)

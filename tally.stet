@@ -40,7 +40,6 @@ pub fn Tally.push(edit self, count: Int) {
     invariant sum == count + @total - prefix(@counts, child)
     decreases child
 
-    proof spans_nest(child, node)
     sum += @nodes[child - 1]
     child -= span(child)
   }
@@ -76,8 +75,8 @@ fn add_to_nodes(edit nodes: [Int], at: Size, change: Int) {
 
   var node: Size = at + 1
   while node <= nodes.size {
-    invariant covers(node, at)
-    invariant every i, sum in nodes {
+    // The loop climbs through the nodes that cover `at`, and has changed those below `node`.
+    invariant covers(node, at) and every i, sum in nodes {
       sum == (old nodes)[i] + if i + 1 < node and covers(i + 1, at) { change } else { 0 }
     }
 
@@ -106,7 +105,6 @@ pub fn Tally.find(self, n: Int) -> (Size, Int) {
   // The answer is in `at..at + width`.
   var at: Size = 0, offset = n
   while width > 1 {
-    invariant at <= @counts.size and is_aligned(at, width)
     invariant offset >= 0 and prefix(@counts, at) + offset == n
     invariant n < prefix(@counts, min(at + width, @counts.size))
     decreases width
@@ -128,11 +126,6 @@ spec fn covers(node: Size, at: Int) -> Bool { node - span(node) <= at < node }
 // Whether `width` is a power of two that divides `at`.
 spec fn is_aligned(at: Size, width: Size) -> Bool {
   width >= 1 and span(width) == width and (at == 0 or span(at) >= width)
-}
-
-proof fn spans_nest(child: Size, node: Size) {
-  require node - span(node) < child < node
-  claim child - span(child) >= node - span(node) by bits
 }
 
 proof fn parent_is_next(node: Size, at: Size) {
