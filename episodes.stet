@@ -18,16 +18,18 @@ pub type Status = shapes.Status
 pub type EpisodeId = stores.EpisodeId
 pub type NotOpen = stores.NotOpen
 
+// Holds the newest steps of any number of episodes. A step can be any value that owns its data.
 pub type Ring<Step: Owned> { pub readonly shape: Shape, store: Store<Step>, numbering: Numbering }
-  claim every episode in @numbering.episodes { episode.number < @store.opened }
   // The numbering is never out of date.
+  claim every episode in @numbering.episodes { episode.number < @store.opened }
   claim every episode: EpisodeId {
     @store.extent(episode) is none or @numbering.episodes.has(episode)
   }
   claim has_right_counts(@numbering, @store, @shape)
-  claim every pub method {
-    @capacity() == (old self).capacity() and @store.follows(old @store)
-  }
+  // A step is never replaced, and an evicted one never comes back.
+  claim every pub method { @store.follows(old @store) }
+  // Each call leaves alone what isn't its job.
+  claim every pub method { @capacity() == (old self).capacity() }
   claim every pub method except [set_shape] { @shape == old @shape }
   claim every pub method except [append] { @store.has_same_steps(old @store) }
   claim every pub method except [finish] {
@@ -139,9 +141,11 @@ pub fn Ring.append(edit self, episode: EpisodeId, take step: Step) fails NotOpen
 
 // Closes an episode that has reached its true end, which may then be padded.
 pub fn Ring.finish(edit self, episode: EpisodeId) fails NotOpen {
-  claim if succeeds and @extent(episode) is some(extent) { extent.status is :finished }
-  claim every other: EpisodeId {
-    other == episode or @extent(other) == (old self).extent(other)
+  claim succeeds == ((old self).extent(episode)?.status == :open)
+  claim if succeeds {
+    @store.has_closed(old @store, episode, :finished)
+  } else {
+    identical(self, old self)
   }
 
   @close(episode, :finished)
@@ -150,15 +154,18 @@ pub fn Ring.finish(edit self, episode: EpisodeId) fails NotOpen {
 // Closes an episode that stopped short of its true end, as when its producer fails. It keeps the
 // windows that it has, and its end is never padded.
 pub fn Ring.abandon(edit self, episode: EpisodeId) fails NotOpen {
-  claim if succeeds and @extent(episode) is some(extent) { extent.status is :abandoned }
+  claim succeeds == ((old self).extent(episode)?.status == :open)
+  claim if succeeds {
+    @store.has_closed(old @store, episode, :abandoned)
+  } else {
+    identical(self, old self)
+  }
 
   @close(episode, :abandoned)
 }
 
 fn Ring.close(edit self, episode: EpisodeId, status: Status) fails NotOpen {
   require status is not :open
-  claim succeeds == ((old self).extent(episode)?.status == :open)
-  claim if fails { identical(self, old self) }
 
   @store.close(episode, status)
   @numbering.set(episode, count_windows(@store.extent(episode), @shape))
@@ -215,6 +222,8 @@ pub fn Ring.is_evicted(self, handle: Handle) -> Bool {
     == any position in handle.first..handle.end { @step(handle.episode, position) is none }
 
   extent = @extent(handle.episode) else return true
+
+  // Only another ring's handle can reach past the end.
   handle.first < extent.first or handle.end > extent.end
 }
 

@@ -126,8 +126,7 @@ pub fn Store.close(edit self, id: EpisodeId, status: Status) fails NotOpen {
   require status is not :open
   claim succeeds == (old self).is_open(id)
   claim if fails { identical(self, old self) }
-  claim if succeeds and @extent(id) is some(extent) { extent.status == status }
-  claim every other: EpisodeId { other == id or @extent(other) == (old self).extent(other) }
+  claim if succeeds { @has_closed(old self, id, status) }
   claim @has_same_steps(old self)
 
   if not @is_open(id) { fail NotOpen { episode: id } }
@@ -190,6 +189,12 @@ pub spec fn Store.has_appended(self, before: Store<Step>, id: EpisodeId, step: S
         }
       }
     }
+}
+
+// The episode has this status or has been forgotten, and no other episode changed.
+pub spec fn Store.has_closed(self, before: Store<Step>, id: EpisodeId, status: Status) -> Bool {
+  (@extent(id) is none or @extent(id)?.status == status)
+    and every other: EpisodeId { other == id or @extent(other) == before.extent(other) }
 }
 
 // Whether no step can ever be appended at this position, as its episode is past it or forgotten.
