@@ -13,3 +13,8 @@
 4. Padding appears only at an episode's true beginning or end, never where eviction cut it or where its producer is still writing, and the mask marks exactly the real steps.
 5. A handle tells me whether any step of its window has been evicted, and never leads to other steps.
 6. The store never holds more steps than its capacity, and evicts only its oldest step, only when it's full.
+
+## Other rules
+- A step that no valid window reaches still takes up room until its turn to be evicted.
+- An episode may be finished or abandoned with no steps, and is then forgotten at once.
+- Two handles are equal when they name the same positions of the same episode, even under different strides.

@@ -1,2 +1,83 @@
 # episodes
-A bounded store of interleaved episodes, which numbers their fixed-length windows.
+A Stet package for experiments that learn from short windows cut out of longer runs, called episodes. Producers append steps to their own open episodes in one bounded ring. The ring numbers every valid fixed-length window, so you can ask how many there are and fetch the nth.
+
+## Start
+Add it to your project with `stet add DIR lab/episodes`, where DIR is this folder.
+
+```stet
+import lab/episodes { Ring, Shape }
+
+fn main() {
+  // At most 4 steps are kept, and windows are 3 long. A step can be a record of your own.
+  var ring = Ring<Int>.new(4, Shape(3, stride: 1, pad_before: 1, pad_after: 1))
+  episode = ring.open()
+  for reading in [10, 20, 30, 40] { ring.append(episode, reading) }
+  ring.finish(episode)
+  Console.print("{ring.window_count()}")  // 4
+
+  window = ring.window(0, :constant(0)) else return
+  Console.print("{window.steps} {window.mask}")  // [0, 10, 20] [false, true, true]
+
+  // Another producer's step evicts the 10, and both windows that held it.
+  other = ring.open()
+  ring.append(other, 99)
+  Console.print("{ring.window_count()} {ring.is_evicted(window.handle)}")  // 2 true
+}
+```
+
+demo/main.stet is a longer example. To sample uniformly, draw an index below `window_count()`.
+
+## Calls
+| Call | What it does |
+|-|-|
+| `Shape(length, stride: 1, pad_before: 0, pad_after: 0)` | Says how windows are cut. Length and stride are from 1 to 2^56, and each padding from 0 to `length - 1`, or it fails with `BadShape`. |
+| `Ring<Step>.new(capacity, shape)` | Makes a ring of at most `capacity` steps. It fails with `BadCapacity` unless `capacity * length`, which bounds the number of windows, is a positive Int. |
+| `set_shape(shape)` | Cuts the stored steps into other windows, and can fail in the same way. Old handles still work. |
+| `open()` | Begins an episode, and returns its `EpisodeId`. |
+| `append(episode, step)` | Adds a step. A full ring evicts the step that arrived first, whichever episode has it. |
+| `finish(episode)` | Closes an episode at its true end, which may then be padded. |
+| `abandon(episode)` | Closes one that stopped short. It keeps its windows, and its end is never padded. |
+| `window_count()` | Counts the valid windows. |
+| `window(index, fill)` | Copies out a window's `steps`, `mask` and `handle`, or returns none for an index out of range. |
+| `locate(index)` | Returns just the handle, which has the window's `episode` and `start`, and can be a Map's key. |
+| `is_evicted(handle)` | Says whether any of that window's steps is gone. |
+| `fetch(handle, fill)` | Copies that window out again, or returns none if it's evicted. |
+| `step(episode, position)`, `extent(episode)` | Read one step, or an episode's status and stored positions. |
+| `size()`, `capacity()`, `shape` | The number of steps stored, and the settings. |
+
+`append`, `finish` and `abandon` fail with `NotOpen` on a closed episode. A mask is true for a real step. `fill` says what padding holds: `:edge`, the default, repeats the nearest step, and `:constant(step)` uses yours.
+
+## Which windows are valid
+Positions count from 0 at an episode's true beginning. Windows start at `-pad_before`, and every `stride` from there, so eviction removes windows but never moves them. A window is valid if it holds at least one step and no evicted one, and ends within the episode, or within `pad_after` of the end of a finished one. With `Shape(3, pad_before: 1, pad_after: 1)` and the steps `abcd`:
+
+| The episode is | Its windows |
+|-|-|
+| open or abandoned | `.ab` `abc` `bcd` |
+| finished | `.ab` `abc` `bcd` `cd.` |
+| finished, with `a` evicted | `bcd` `cd.` |
+
+Windows are numbered in the order that their episodes were opened, and then by their starts.
+
+## Take care
+- An index can mean another window after any change. To remember a window, keep its handle.
+- Use a handle or an `EpisodeId` only with the ring that it came from. Another ring may take it for one of its own.
+- Close every episode. An open one keeps a small record even when all its steps are evicted.
+- Tasks can share a ring through a port, as in `shared port Replay = Ring<Int> { open, append, finish, window_count, window }`. Don't wait between counting and fetching. tests/producers.tests shows how.
+
+## Cost
+`open`, `append`, `finish`, `abandon` and `locate` take amortized time that's logarithmic in the number of episodes, and `set_shape` takes linear time. A step is stored once, however many windows hold it. bench/main.stet times a full ring of a million Ints, with 16 producers and windows of 32:
+
+| Steps in an episode | An append | A random window |
+|-|-|-|
+| 1,000 | 0.2 µs | 0.4 µs |
+| 10 | 0.3 µs | 1.1 µs |
+| 1 | 0.9 µs | 2.1 µs |
+
+## What's proved
+- Each index below `window_count()` gives a valid window, and each valid window has exactly one index, in the order above.
+- A window's real steps are consecutive stored steps of one episode, so none is evicted. The mask marks exactly those, and the rest hold the fill.
+- In a window fetched by index, padding is only before a beginning that's still stored, or after the end of an episode that was passed to `finish`.
+- `append` stores its step at the end of its episode. It evicts only the oldest step, and only from a full ring, which never exceeds its capacity. No other call changes a step, and a call that fails changes nothing.
+- A handle is reported evicted exactly when one of its steps is gone. A step is never replaced and never comes back, so a handle never leads to other steps.
+
+The proofs are checked for a ring of Ints, and are about calls that return. Some indexes and sums are checked at run time, and that those checks never fail is only tested. So are other types of step, and sharing between tasks. The tests also compare the whole package with a plain model. Time and memory were only measured.
