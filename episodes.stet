@@ -132,11 +132,13 @@ pub fn Ring.append(edit self, episode: EpisodeId, take step: Step) fails NotOpen
   claim if fails { identical(self, old self) }
   claim if succeeds { @store.has_appended(old @store, episode, old step) }
 
+  // The evicted windows are taken away first, or the total could overflow in between.
   victim = @store.append(episode, step)
-  @numbering.set(episode, count_windows(@store.extent(episode), @shape))
   if victim is some(other) and other != episode {
     @numbering.set(other, count_windows(@store.extent(other), @shape))
   }
+
+  @numbering.set(episode, count_windows(@store.extent(episode), @shape))
 }
 
 // Closes an episode that has reached its true end, which may then be padded.

@@ -63,6 +63,21 @@ test "nearly 2^63 windows can be numbered" {
     and last.start == 0
 }
 
+test "a ring that has exactly 2^63 - 1 windows can take another step" {
+  length = Int.max_value() / 337  // This leaves no remainder.
+  var ring = Ring<Int>.new(337, Shape(length, pad_before: length - 1, pad_after: length - 1))
+  for step in 0..337 {
+    episode = ring.open()
+    ring.append(episode, step)
+    ring.finish(episode)
+  }
+
+  expect ring.window_count() == Int.max_value()
+  last = ring.open()
+  ring.append(last, 337)
+  expect ring.window_count() == 336 * length + 1
+}
+
 test "a window that's longer than its episode is padded and masked at both ends" {
   var ring = Ring<Text>.new(10, Shape(4, pad_before: 1, pad_after: 1))
   episode = ring.open()
