@@ -11,7 +11,7 @@
 2. A window never includes an evicted step.
 3. The indexes cover every valid window exactly once.
 4. Padding appears only at an episode's true beginning or end, never where eviction cut it or where its producer is still writing, and the mask marks exactly the real steps.
-5. A handle tells me whether any step of its window has been evicted, and never leads to other steps.
+5. A handle tells me whether any step of its window has been evicted, and never leads to other steps, in its own ring or in any other.
 6. The store never holds more steps than its capacity, and evicts only its oldest step, only when it's full.
 
 ## Other rules

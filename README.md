@@ -2,7 +2,7 @@
 A Stet package for experiments that learn from short windows cut out of longer runs, called episodes. Producers append steps to their own open episodes in one bounded ring. The ring numbers every valid fixed-length window, so you can ask how many there are and fetch the nth.
 
 ## Start
-Add it to your project with `stet add DIR lab/episodes`, where DIR is this folder.
+Add it to your project with `stet add DIR lab/episodes`, where DIR is this folder. Then write `may use Random`, indented, below its entry in your package.stet. Each ring draws one random tag, by which it knows its own handles.
 
 ```stet
 import lab/episodes { Ring, Shape }
@@ -60,7 +60,7 @@ Windows are numbered in the order that their episodes were opened, and then by t
 
 ## Take care
 - An index can mean another window after any change. To remember a window, keep its handle.
-- Use a handle or an `EpisodeId` only with the ring that it came from. Another ring may take it for one of its own.
+- A handle or an `EpisodeId` works only with the ring that it came from. Any other reports the handle as evicted, and the episode as `NotOpen`.
 - Close every episode. An open one keeps a small record even when all its steps are evicted.
 - Tasks can share a ring through a port, as in `shared port Replay = Ring<Int> { open, append, finish, window_count, window }`. Don't wait between counting and fetching. tests/producers.tests shows how.
 

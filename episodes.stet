@@ -21,15 +21,17 @@ pub type NotOpen = stores.NotOpen
 // Holds the newest steps of any number of episodes. A step can be any value that owns its data.
 pub type Ring<Step: Owned> { pub readonly shape: Shape, store: Store<Step>, numbering: Numbering }
   // The numbering is never out of date.
-  claim every episode in @numbering.episodes { episode.number < @store.opened }
+  claim every number in @numbering.episodes { number < @store.opened }
   claim every episode: EpisodeId {
-    @store.extent(episode) is none or @numbering.episodes.has(episode)
+    @store.extent(episode) is none or @numbering.episodes.has(episode.number)
   }
   claim has_right_counts(@numbering, @store, @shape)
   // A step is never replaced, and an evicted one never comes back.
   claim every pub method { @store.follows(old @store) }
   // Each call leaves alone what isn't its job.
-  claim every pub method { @capacity() == (old self).capacity() }
+  claim every pub method {
+    @capacity() == (old self).capacity() and @store.tag == old @store.tag
+  }
   claim every pub method except [set_shape] { @shape == old @shape }
   claim every pub method except [append] { @store.has_same_steps(old @store) }
   claim every pub method except [finish] {
@@ -40,7 +42,7 @@ pub type Ring<Step: Owned> { pub readonly shape: Shape, store: Store<Step>, numb
 
 // Names one window for good, whereas its index changes as steps come and go. The window covers the
 // positions in `start..start + length`. Those in `first..end` are steps, and the rest are padding.
-// Nothing ties a handle to one ring, so use it only with the ring that it came from.
+// Any ring but the one that it came from reports it as evicted.
 pub type Handle {
   pub readonly episode: EpisodeId,
   pub readonly start: Int,
@@ -68,7 +70,7 @@ pub BadCapacity is Shown {
 }
 
 // Makes a ring that holds at most `capacity` steps, of all episodes together.
-pub fn Ring.new(capacity: Int, shape: Shape) -> Ring<Step> fails BadCapacity {
+pub fn Ring.new(capacity: Int, shape: Shape) -> Ring<Step> fails BadCapacity uses Random {
   claim succeeds == (1 <= capacity * shape.length <= Int.max_value())
   claim if succeeds {
     result.capacity() == capacity and result.shape == shape and result.size() == 0
@@ -113,7 +115,7 @@ pub fn Ring.step(self, episode: EpisodeId, position: Int) -> read Step? {
 // Begins an episode. It stays open until it's finished or abandoned, even if all its steps are
 // evicted.
 pub fn Ring.open(edit self) -> EpisodeId {
-  claim (old self).extent(result) is none
+  claim (old self).extent(result) is none and @store.owns(result)
   claim @extent(result) == Extent { first: 0, end: 0, status: :open }
 
   // Forgotten episodes are dropped once they outnumber the rest, which spreads the cost thinly.
@@ -122,7 +124,7 @@ pub fn Ring.open(edit self) -> EpisodeId {
   }
 
   episode = @store.open()
-  @numbering.push(episode, 0)
+  @numbering.push(episode.number, 0)
   episode
 }
 
@@ -135,10 +137,10 @@ pub fn Ring.append(edit self, episode: EpisodeId, take step: Step) fails NotOpen
   // The evicted windows are taken away first, or the total could overflow in between.
   victim = @store.append(episode, step)
   if victim is some(other) and other != episode {
-    @numbering.set(other, count_windows(@store.extent(other), @shape))
+    @numbering.set(other.number, count_windows(@store.extent(other), @shape))
   }
 
-  @numbering.set(episode, count_windows(@store.extent(episode), @shape))
+  @numbering.set(episode.number, count_windows(@store.extent(episode), @shape))
 }
 
 // Closes an episode that has reached its true end, which may then be padded.
@@ -170,7 +172,7 @@ fn Ring.close(edit self, episode: EpisodeId, status: Status) fails NotOpen {
   require status is not :open
 
   @store.close(episode, status)
-  @numbering.set(episode, count_windows(@store.extent(episode), @shape))
+  @numbering.set(episode.number, count_windows(@store.extent(episode), @shape))
 }
 
 pub fn Ring.window_count(self) -> Int { @numbering.total() }
@@ -188,7 +190,8 @@ pub fn Ring.locate(self, index: Int) -> Handle? {
   }
 
   if not 0 <= index < @window_count() { return none }
-  (episode, offset) = @numbering.find(index)
+  (number, offset) = @numbering.find(index)
+  episode = @store.id(number)
   extent = @extent(episode) else panic("an episode that has windows is stored")
   start = starts_in(extent, @shape).first + offset * @shape.stride
   length = @shape.length
@@ -218,14 +221,17 @@ pub fn Ring.window<Step: Owned + Copy>(
   @fetch(try @locate(index), fill)
 }
 
-// Whether any step of this window has been evicted.
+// Whether any step of this window has been evicted. That's true of another ring's handle too.
 pub fn Ring.is_evicted(self, handle: Handle) -> Bool {
   claim result
     == any position in handle.first..handle.end { @step(handle.episode, position) is none }
 
+  prove if @extent(handle.episode) is none { @step(handle.episode, handle.first) is none }
   extent = @extent(handle.episode) else return true
+  prove if handle.first < extent.first { @step(handle.episode, handle.first) is none }
+  prove if handle.end > extent.end { @step(handle.episode, handle.end - 1) is none }
 
-  // Only another ring's handle can reach past the end.
+  // A handle can only reach past the end if it's from another ring that drew the same tag.
   handle.first < extent.first or handle.end > extent.end
 }
 
@@ -239,7 +245,7 @@ pub fn Ring.fetch<Step: Owned + Copy>(
   claim if result is some(window) { window.handle == handle and @is_true_copy(window, fill) }
 
   if @is_evicted(handle) { return none }
-  copy_window(@store.episodes[handle.episode], handle, fill)
+  copy_window(@store.episodes[handle.episode.number], handle, fill)
 }
 
 // Each slot has the step that the handle's episode has at that position, or else is masked and
@@ -278,18 +284,20 @@ fn copy_window<Step: Owned + Copy>(
 
 // Counts each episode's windows afresh, and leaves out the episodes that the store has forgotten.
 fn renumbered<Step: Owned>(stale: Numbering, store: Store<Step>, shape: Shape) -> Numbering {
-  claim every episode in result.episodes { stale.episodes.has(episode) }
-  claim every episode in stale.episodes {
-    store.extent(episode) is none or result.episodes.has(episode)
+  claim every number in result.episodes { stale.episodes.has(number) }
+  claim every number in stale.episodes {
+    store.extent(store.id(number)) is none or result.episodes.has(number)
   }
 
   claim has_right_counts(result, store, shape)
 
   var fresh = Numbering()
-  for at, episode in stale.episodes {
+  for at, number in stale.episodes {
     invariant every kept in fresh.episodes { stale.episodes[..at].has(kept) }
 
-    if store.extent(episode) is some(extent) { fresh.push(episode, count_windows(extent, shape)) }
+    if store.extent(store.id(number)) is some(extent) {
+      fresh.push(number, count_windows(extent, shape))
+    }
   }
 
   fresh
@@ -300,8 +308,8 @@ spec fn has_right_counts<Step: Owned>(
   store: Store<Step>,
   shape: Shape,
 ) -> Bool {
-  every at, episode in numbering.episodes {
-    numbering.counts()[at] == count_windows(store.extent(episode), shape)
+  every at, number in numbering.episodes {
+    numbering.counts()[at] == count_windows(store.extent(store.id(number)), shape)
   }
 }
 

@@ -117,6 +117,23 @@ test "a handle doesn't lead to the episode that replaces its own" {
   }
 }
 
+test "a ring finds nothing by another ring's handle, and refuses its episodes" {
+  var training = Ring<Int>.new(4, Shape(2)), validation = Ring<Int>.new(4, Shape(2))
+  trained = training.open()
+  validated = validation.open()
+  training.append_all(trained, [1, 2])
+  validation.append_all(validated, [101, 102])
+  handle = training.locate(0) else panic("there's one window")
+  expect validation.fetch(handle) is none and validation.is_evicted(handle)
+  expect validation.locate(0) != handle and trained != validated
+  expect validation.step(trained, 0) is none and validation.extent(trained) is none
+  expect validation.append(trained, 3) fails NotOpen { .. }
+  expect validation.finish(trained) fails NotOpen { .. }
+  expect validation.abandon(trained) fails NotOpen { .. }
+  expect validation.extent(validated) == Extent { first: 0, end: 2, status: :open }
+  expect training.fetch(handle)?.steps == [1, 2]
+}
+
 test "a steady turnover of episodes needs no more bookkeeping, even behind one that stays open" {
   var ring = Ring<Int>.new(4, Shape(1))
   idle = ring.open()

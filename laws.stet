@@ -18,10 +18,29 @@ pub proof fn every_valid_window_is_numbered(ring: Ring<Int>, episode: EpisodeId,
     ring.locate(index) is some(handle) and handle.episode == episode and handle.start == start
   }
 
-  if ring.extent(episode) is some(extent) and ring.numbering.episodes.find(episode) is some(at) {
+  if ring.extent(episode) is some(extent)
+      and ring.numbering.episodes.find(episode.number) is some(at) {
     offset = (start - starts_in(extent, ring.shape).first) / ring.shape.stride
     shapes.no_start_is_missed(extent, ring.shape, start)
     finds_every_window(ring.numbering, at, offset)
+  }
+}
+
+// A ring finds nothing by another's handle or episode. That their tags differ is left to chance.
+pub proof fn no_ring_answers_for_another(
+  ring: Ring<Int>,
+  other: Ring<Int>,
+  episode: EpisodeId,
+  index: Int,
+  fill: Fill<Int>,
+) {
+  require ring.store.tag != other.store.tag
+  claim if ring.locate(index) is some(handle) {
+    other.is_evicted(handle) and other.fetch(handle, fill) is none
+  }
+
+  claim if ring.store.owns(episode) {
+    other.extent(episode) is none and every position: Int { other.step(episode, position) is none }
   }
 }
 

@@ -1,13 +1,12 @@
 // Numbers the windows of many episodes in a row, given how many each of them has.
 
-import ./store { EpisodeId }
 import ./tally { Tally, prefix }
 
-// The episodes are in the order that they were opened, and the tally has a count for each.
-pub type Numbering { pub readonly episodes: List<EpisodeId>, tally: Tally }
+// The episodes' numbers are in the order that they were opened, and the tally has a count for each.
+pub type Numbering { pub readonly episodes: List<Size>, tally: Tally }
   where episodes.size == tally.counts.size
   claim every later in 0..@episodes.size {
-    every earlier in 0..later { @episodes[earlier].number < @episodes[later].number }
+    every earlier in 0..later { @episodes[earlier] < @episodes[later] }
   }
 
 pub fn Numbering.new() -> Numbering { Numbering { episodes: [], tally: Tally() } }
@@ -19,16 +18,16 @@ pub spec fn Numbering.counts(self) -> [Int] { @tally.counts }
 // The index of the first window of `episodes[at]`.
 pub spec fn Numbering.first_index(self, at: Int) -> Int { prefix(@counts(), at) }
 
-pub fn Numbering.push(edit self, episode: EpisodeId, count: Int) {
+pub fn Numbering.push(edit self, episode: Size, count: Int) {
   require count >= 0
-  proved require every listed in @episodes { listed.number < episode.number }
+  proved require every listed in @episodes { listed < episode }
   claim @episodes == old @episodes + [episode] and @counts() == old @counts() + [count]
 
   @episodes.push(episode)
   @tally.push(count)
 }
 
-pub fn Numbering.set(edit self, episode: EpisodeId, count: Int) {
+pub fn Numbering.set(edit self, episode: Size, count: Int) {
   require count >= 0
   proved require @episodes.has(episode)
   claim @episodes == old @episodes
@@ -36,11 +35,11 @@ pub fn Numbering.set(edit self, episode: EpisodeId, count: Int) {
     @counts()[at] == if listed == episode { count } else { (old @counts())[at] }
   }
 
-  @tally.set(@episodes.partition_point(listed => listed.number < episode.number), count)
+  @tally.set(@episodes.partition_point(listed => listed < episode), count)
 }
 
 // Returns the episode that has this window, and how many of that episode's windows come before it.
-pub fn Numbering.find(self, index: Int) -> (EpisodeId, Int) {
+pub fn Numbering.find(self, index: Int) -> (Size, Int) {
   require 0 <= index < @total()
   claim any at, listed in @episodes { listed == result.0 and 0 <= result.1 < @counts()[at] }
 
@@ -53,7 +52,7 @@ pub proof fn finds_in_order(numbering: Numbering, earlier: Int, later: Int) {
 
   spec a = numbering.find(earlier)
   spec b = numbering.find(later)
-  claim a.0.number < b.0.number or (a.0 == b.0 and a.1 < b.1)
+  claim a.0 < b.0 or (a.0 == b.0 and a.1 < b.1)
 
   prefix_grows(
     numbering.counts(),

@@ -1,13 +1,15 @@
 // Keeps the newest steps of interleaved episodes. It knows nothing about windows.
 
+import clock
 import ./shape { Extent, Status }
 
-// Episodes are numbered from 0 as they're opened, and a number is never used twice.
-pub type EpisodeId { pub readonly number: Size }
+// A store numbers its episodes from 0 as they're opened, and never uses a number twice. The tag is
+// that store's, so no other takes the episode for one of its own.
+pub type EpisodeId { tag: Int, pub readonly number: Size }
 
 pub EpisodeId is Equal
 
-// The episode has been finished or abandoned.
+// The episode has been finished or abandoned, or is another ring's.
 pub data NotOpen { episode: EpisodeId }
 
 pub NotOpen is Shown {
@@ -21,34 +23,40 @@ pub type Episode<Step: Owned> {
   peak_size: Size = 0,  // The most steps that it has held since it last gave memory back.
 } where evicted + steps.size <= 1 << 56
 
+// Inside a store an episode goes by its number, so that the tag takes no room for each step.
 pub type Store<Step: Owned> {
+  pub readonly tag: Int,
   pub readonly capacity: Int,
   pub readonly opened: Size,
-  pub readonly episodes: Map<EpisodeId, Episode<Step>>,
-  arrivals: Deque<EpisodeId>,  // The episode of each stored step, oldest first.
+  pub readonly episodes: Map<Size, Episode<Step>>,
+  arrivals: Deque<Size>,  // The episode of each stored step, oldest first.
 } where capacity >= 1
   claim @arrivals.size <= @capacity
-  claim every id, _ in @episodes { id.number < @opened }
-  claim every id: EpisodeId {
-    @arrivals.items().count_of(id) == stored_steps(@episodes, id).size
+  claim every number, _ in @episodes { number < @opened }
+  claim every number: Size {
+    @arrivals.items().count_of(number) == stored_steps(@episodes, number).size
   }
   claim every _, episode in @episodes { episode.status is :open or episode.steps.size > 0 }
   claim every pub method { @follows(old self) }
 
-spec fn stored_steps<Step: Owned>(
-  episodes: Map<EpisodeId, Episode<Step>>,
-  id: EpisodeId,
-) -> [Step] {
-  if episodes.get(id) is some(episode) { episode.steps.items() } else { [] }
+spec fn stored_steps<Step: Owned>(episodes: Map<Size, Episode<Step>>, number: Size) -> [Step] {
+  if episodes.get(number) is some(episode) { episode.steps.items() } else { [] }
 }
 
-pub fn Store.new(capacity: Int) -> Store<Step> {
+pub fn Store.new(capacity: Int) -> Store<Step> uses Random {
   require capacity >= 1
   claim result.capacity == capacity and result.size() == 0
   claim every id: EpisodeId { result.extent(id) is none }
 
-  Store { capacity, opened: 0, episodes: Map(), arrivals: Deque() }
+  Store { tag: new_tag(), capacity, opened: 0, episodes: Map(), arrivals: Deque() }
 }
+
+// Two stores share no state that could count them, so each draws its tag at random.
+fn new_tag() -> Int uses Random { clock.random_id(Int.max_value()) }
+
+pub fn Store.id(self, number: Size) -> EpisodeId { EpisodeId { tag: @tag, number } }
+
+pub fn Store.owns(self, id: EpisodeId) -> Bool { id.tag == @tag }
 
 pub fn Store.size(self) -> Size {
   claim result <= @capacity
@@ -56,9 +64,14 @@ pub fn Store.size(self) -> Size {
   @arrivals.size
 }
 
+fn Store.episode(self, id: EpisodeId) -> read Episode<Step>? {
+  if not @owns(id) { return none }
+  try @episodes.get(id.number)
+}
+
 // Returns none once the episode is closed and has no steps left.
 pub fn Store.extent(self, id: EpisodeId) -> Extent? {
-  episode = try @episodes.get(id)
+  episode = try @episode(id)
   Extent {
     first: episode.evicted,
     end: episode.evicted + episode.steps.size,
@@ -70,12 +83,12 @@ pub fn Store.step(self, id: EpisodeId, position: Int) -> read Step? {
   claim (result is not none)
     == (@extent(id) is some(extent) and extent.first <= position < extent.end)
 
-  episode = try @episodes.get(id)
+  episode = try @episode(id)
   if position < episode.evicted { return none }
   try episode.steps.get(position - episode.evicted)
 }
 
-pub fn Store.is_open(self, id: EpisodeId) -> Bool { @episodes.get(id)?.status == :open }
+pub fn Store.is_open(self, id: EpisodeId) -> Bool { @episode(id)?.status == :open }
 
 pub fn Store.open(edit self) -> EpisodeId {
   claim result.number == old @opened and @opened == old @opened + 1
@@ -86,9 +99,9 @@ pub fn Store.open(edit self) -> EpisodeId {
 
   claim @has_same_steps(old self)
 
-  id = EpisodeId { number: @opened }
+  id = @id(@opened)
   @opened += 1
-  @episodes[id] = Episode {}
+  @episodes[id.number] = Episode {}
   id
 }
 
@@ -117,9 +130,9 @@ pub fn Store.append(edit self, id: EpisodeId, take step: Step) -> EpisodeId? fai
   if not @is_open(id) { fail NotOpen { episode: id } }
   victim = if @arrivals.size == @capacity { @arrivals.pop_front() } else { none }
   if victim is some(oldest) { evict_step(edit @episodes, oldest) }
-  @episodes[id].push(step)
-  @arrivals.push_back(id)
-  victim
+  @episodes[id.number].push(step)
+  @arrivals.push_back(id.number)
+  @id(try victim)
 }
 
 pub fn Store.close(edit self, id: EpisodeId, status: Status) fails NotOpen {
@@ -130,17 +143,17 @@ pub fn Store.close(edit self, id: EpisodeId, status: Status) fails NotOpen {
   claim @has_same_steps(old self)
 
   if not @is_open(id) { fail NotOpen { episode: id } }
-  edit episode = @episodes[id]
+  edit episode = @episodes[id.number]
   episode.status = status
-  if episode.steps.is_empty() { _ = @episodes.swap_remove(id) }
+  if episode.steps.is_empty() { _ = @episodes.swap_remove(id.number) }
 }
 
-fn evict_step<Step: Owned>(edit episodes: Map<EpisodeId, Episode<Step>>, id: EpisodeId) {
-  proved require stored_steps(episodes, id).size > 0
+fn evict_step<Step: Owned>(edit episodes: Map<Size, Episode<Step>>, number: Size) {
+  proved require stored_steps(episodes, number).size > 0
 
-  edit episode = episodes[id]
+  edit episode = episodes[number]
   episode.drop_first()
-  if episode.steps.is_empty() and episode.status is not :open { _ = episodes.swap_remove(id) }
+  if episode.steps.is_empty() and episode.status is not :open { _ = episodes.swap_remove(number) }
 }
 
 fn Episode.push(edit self, take step: Step) {
@@ -169,14 +182,14 @@ pub spec fn Store.has_same_steps(self, before: Store<Step>) -> Bool {
 
 // The episode whose step arrived first, if the store is full.
 spec fn Store.next_victim(self) -> EpisodeId? {
-  if @size() < @capacity { none } else { @arrivals.items().first() }
+  if @size() < @capacity { none } else { @id(try @arrivals.items().first()) }
 }
 
 // The step is stored at its episode's end, the victim has lost its first, and no other step
 // changed.
 pub spec fn Store.has_appended(self, before: Store<Step>, id: EpisodeId, step: Step) -> Bool {
   victim = before.next_victim()
-  arrivals = before.arrivals.items() + [id]
+  arrivals = before.arrivals.items() + [id.number]
   @arrivals.items() == (if victim is none { arrivals } else { arrivals[1..] })
     and every other: EpisodeId {
       every position: Int {

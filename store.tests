@@ -23,7 +23,7 @@ test "an episode is forgotten once it's both closed and empty" {
   expect store.extent(a) == Extent { first: 1, end: 1, status: :open }
   expect store.extent(b) is none
   store.close(a, :abandoned)
-  expect store.episodes.keys() == [c]
+  expect store.episodes.keys() == [c.number]
   expect store.open().number == 3
 }
 
