@@ -33,6 +33,7 @@ demo/main.stet is a longer example. To sample uniformly, draw an index below `wi
 | `Shape(length, stride: 1, pad_before: 0, pad_after: 0)` | Says how windows are cut. Length and stride are from 1 to 2^56, and each padding from 0 to `length - 1`, or it fails with `BadShape`. |
 | `Ring<Step>.new(capacity, shape)` | Makes a ring of at most `capacity` steps. It fails with `BadCapacity` unless `capacity * length`, which bounds the number of windows, is a positive Int. |
 | `set_shape(shape)` | Cuts the stored steps into other windows, and can fail in the same way. Old handles still work. |
+| `duplicate()` | Makes another ring with the same steps and windows, but its own handles and `EpisodeId`s. A ring can't be copied in any other way. |
 | `open()` | Begins an episode, and returns its `EpisodeId`. |
 | `append(episode, step)` | Adds a step. A full ring evicts the step that arrived first, whichever episode has it. |
 | `finish(episode)` | Closes an episode at its true end, which may then be padded. |

@@ -19,7 +19,13 @@ pub type EpisodeId = stores.EpisodeId
 pub type NotOpen = stores.NotOpen
 
 // Holds the newest steps of any number of episodes. A step can be any value that owns its data.
-pub type Ring<Step: Owned> { pub readonly shape: Shape, store: Store<Step>, numbering: Numbering }
+// It's unique because a plain copy would accept the original's handles, though the two go on to
+// hold different steps. Use `duplicate` instead.
+pub unique type Ring<Step: Owned> {
+  pub readonly shape: Shape,
+  store: Store<Step>,
+  numbering: Numbering,
+}
   // The numbering is never out of date.
   claim every number in @numbering.episodes { number < @store.opened }
   claim every episode: EpisodeId {
@@ -78,6 +84,14 @@ pub fn Ring.new(capacity: Int, shape: Shape) -> Ring<Step> fails BadCapacity use
 
   check_capacity(capacity, shape)
   Ring { shape, store: Store.new(capacity), numbering: Numbering() }
+}
+
+// Makes another ring with the same steps and windows. It has its own handles and EpisodeIds.
+pub fn Ring.duplicate<Step: Owned + Copy>(self) -> Ring<Step> uses Random {
+  claim result.shape == @shape and result.store.is_duplicate_of(@store)
+
+  prove every number, _ in @store.episodes { @extent(@store.id(number)) is not none }
+  Ring { shape: @shape, store: @store.duplicate(), numbering: @numbering }
 }
 
 // Cuts the same steps into other windows, in time that's proportional to the number of episodes.

@@ -134,6 +134,21 @@ test "a ring finds nothing by another ring's handle, and refuses its episodes" {
   expect training.fetch(handle)?.steps == [1, 2]
 }
 
+test "a duplicate has the same windows, and neither ring answers for the other" {
+  var ring = Ring<Int>.new(2, Shape(2))
+  episode = ring.open()
+  ring.append_all(episode, [1, 2])
+  var twin = ring.duplicate()
+  window = twin.window(0) else panic("there's one window")
+  expect window.steps == [1, 2]
+  ring.append(episode, 3)
+  twin.append(window.handle.episode, 103)
+  ours = ring.window(0) else panic("there's one window")
+  theirs = twin.window(0) else panic("there's one window")
+  expect ours.steps == [2, 3] and theirs.steps == [2, 103]
+  expect twin.fetch(ours.handle) is none and ring.fetch(theirs.handle) is none
+}
+
 test "a steady turnover of episodes needs no more bookkeeping, even behind one that stays open" {
   var ring = Ring<Int>.new(4, Shape(1))
   idle = ring.open()

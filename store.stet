@@ -51,6 +51,10 @@ pub fn Store.new(capacity: Int) -> Store<Step> uses Random {
   Store { tag: new_tag(), capacity, opened: 0, episodes: Map(), arrivals: Deque() }
 }
 
+pub fn Store.duplicate<Step: Owned + Copy>(self) -> Store<Step> uses Random {
+  Store { ..self, tag: new_tag() }
+}
+
 // Two stores share no state that could count them, so each draws its tag at random.
 fn new_tag() -> Int uses Random { clock.random_id(Int.max_value()) }
 
@@ -172,6 +176,10 @@ fn Episode.drop_first(edit self) {
     @steps.shrink_to_fit()
     @peak_size = @steps.size
   }
+}
+
+pub spec fn Store.is_duplicate_of(self, original: Store<Step>) -> Bool {
+  identical(self, Store { ..original, tag: @tag })
 }
 
 pub spec fn Store.has_same_steps(self, before: Store<Step>) -> Bool {
