@@ -34,6 +34,8 @@ pub unique type Ring<Step: Owned> {
   claim has_right_counts(@numbering, @store, @shape)
   // A step is never replaced, and an evicted one never comes back.
   claim every pub method { @store.follows(old @store) }
+  // A closed episode is never reopened or extended.
+  claim every pub method { @store.keeps_endings(old @store) }
   // Each call leaves alone what isn't its job.
   claim every pub method {
     @capacity() == (old self).capacity() and @store.tag == old @store.tag
@@ -43,6 +45,11 @@ pub unique type Ring<Step: Owned> {
   claim every pub method except [finish] {
     every id: EpisodeId {
       if @extent(id)?.status == :finished { (old self).extent(id)?.status == :finished }
+    }
+  }
+  claim every pub method except [finish, abandon] {
+    every id: EpisodeId {
+      if (old self).extent(id)?.status == :open { @extent(id)?.status == :open }
     }
   }
 
@@ -223,14 +230,7 @@ pub fn Ring.window<Step: Owned + Copy>(
     @locate(index) == window.handle and @is_true_copy(window, fill)
   }
 
-  // Padding is only before a beginning that's still stored, or after the end of a finished episode.
-  claim if result is some(window) {
-    @extent(window.handle.episode) is some(extent) and every slot, is_real in window.mask {
-      is_real
-        or (window.handle.start + slot < 0 and extent.first == 0)
-        or (window.handle.start + slot >= extent.end and extent.status is :finished)
-    }
-  }
+  claim if result is some(window) { @pads_only_true_ends(window) }
 
   @fetch(try @locate(index), fill)
 }
@@ -279,6 +279,15 @@ pub spec fn Ring.is_true_copy(self, window: Window<Step>, fill: Fill<Step>) -> B
           )
         }
     }
+}
+
+// Padding is only before a beginning that's still stored, or after the end of a finished episode.
+pub spec fn Ring.pads_only_true_ends(self, window: Window<Step>) -> Bool {
+  @extent(window.handle.episode) is some(extent) and every slot, is_real in window.mask {
+    is_real
+      or (window.handle.start + slot < 0 and extent.first == 0)
+      or (window.handle.start + slot >= extent.end and extent.status is :finished)
+  }
 }
 
 fn copy_window<Step: Owned + Copy>(

@@ -51,6 +51,18 @@ type Call =
   | abandon(EpisodeId)
   | set_shape(Shape)
 
+fn make_call(edit ring: Ring<Int>, call: Call) {
+  claim ring.store.follows(old ring.store) and ring.store.keeps_endings(old ring.store)
+
+  match call {
+    :open => _ = ring.open()
+    :append(episode, step) => ring.append(episode, step) catch _ {}
+    :finish(episode) => ring.finish(episode) catch _ {}
+    :abandon(episode) => ring.abandon(episode) catch _ {}
+    :set_shape(shape) => ring.set_shape(shape) catch _ {}
+  }
+}
+
 // Whatever calls follow, a position that has been written keeps its step or loses it for good. So
 // a handle never leads to other steps, and once it's evicted it stays so.
 fn a_step_is_never_replaced(
@@ -67,12 +79,42 @@ fn a_step_is_never_replaced(
   for call in calls {
     invariant ring.store.is_past(episode, position)
 
-    match call {
-      :open => _ = ring.open()
-      :append(other, step) => ring.append(other, step) catch _ {}
-      :finish(other) => ring.finish(other) catch _ {}
-      :abandon(other) => ring.abandon(other) catch _ {}
-      :set_shape(shape) => ring.set_shape(shape) catch _ {}
+    make_call(edit ring, call)
+  }
+}
+
+// Whatever calls follow, a kept handle gives the very same window or none, and that window's
+// padding is still only at true ends.
+fn a_kept_handle_gives_its_own_window(
+  edit ring: Ring<Int>,
+  index: Int,
+  fill: Fill<Int>,
+  calls: [Call],
+) -> Window<Int>? {
+  claim if result is some(window) { ring.pads_only_true_ends(window) }
+  claim result is none or result == (old ring).window(index, fill)
+
+  handle = try ring.locate(index)
+  for call in calls {
+    invariant ring.store.follows(old ring.store) and ring.store.keeps_endings(old ring.store)
+
+    spec before = ring.store
+    make_call(edit ring, call)
+    proof history_chains(old ring.store, before, ring.store)
+  }
+
+  ring.fetch(handle, fill)
+}
+
+proof fn history_chains(first: Store<Int>, second: Store<Int>, third: Store<Int>) {
+  require second.follows(first) and second.keeps_endings(first)
+  require third.follows(second) and third.keeps_endings(second)
+  claim third.follows(first) and third.keeps_endings(first)
+
+  // A forgotten episode can't come back, since all its positions stay past.
+  prove every id: EpisodeId {
+    if first.extent(id) is some(was) and third.extent(id) is some(now) {
+      second.is_past(id, was.end - 1) and not second.is_past(id, now.end)
     }
   }
 }

@@ -38,6 +38,7 @@ pub type Store<Step: Owned> {
   }
   claim every _, episode in @episodes { episode.status is :open or episode.steps.size > 0 }
   claim every pub method { @follows(old self) }
+  claim every pub method { @keeps_endings(old self) }
 
 spec fn stored_steps<Step: Owned>(episodes: Map<Size, Episode<Step>>, number: Size) -> [Step] {
   if episodes.get(number) is some(episode) { episode.steps.items() } else { [] }
@@ -232,6 +233,15 @@ pub spec fn Store.follows(self, before: Store<Step>) -> Bool {
           and (@step(id, position) is none
             or identical(@step(id, position), before.step(id, position)))
       }
+    }
+  }
+}
+
+// A closed episode keeps its status and its end for as long as it's stored.
+pub spec fn Store.keeps_endings(self, before: Store<Step>) -> Bool {
+  every id: EpisodeId {
+    if before.extent(id) is some(was) and was.status is not :open and @extent(id) is some(now) {
+      now.status == was.status and now.end == was.end
     }
   }
 }
