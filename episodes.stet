@@ -5,11 +5,15 @@
 
 pub module
 
-part laws
+must only panic explicitly
+must terminate
 
-import ./numbering { Numbering, finds_every_window, finds_in_order }
+part laws, proofs/totals
+
+import ./numbering { Numbering, finds_every_window, finds_in_order, is_rising }
 import ./shape as shapes { starts_in }
 import ./store as stores { Episode, Store }
+import ./tally { prefix, sum_fits }
 
 pub type Shape = shapes.Shape
 pub type BadShape = shapes.BadShape
@@ -26,6 +30,7 @@ pub unique type Ring<Step: Owned> {
   store: Store<Step>,
   numbering: Numbering,
 }
+  claim can_number(@store, @shape)
   // The numbering is never out of date.
   claim every number in @numbering.episodes { number < @store.opened }
   claim every episode: EpisodeId {
@@ -155,13 +160,16 @@ pub fn Ring.append(edit self, episode: EpisodeId, take step: Step) fails NotOpen
   claim if fails { identical(self, old self) }
   claim if succeeds { @store.has_appended(old @store, episode, old step) }
 
-  // The evicted windows are taken away first, or the total could overflow in between.
+  proof right_counts_are_limited(@numbering, @store, @shape)
   victim = @store.append(episode, step)
-  if victim is some(other) and other != episode {
-    @numbering.set(other.number, count_windows(@store.extent(other), @shape))
-  }
 
-  @numbering.set(episode.number, count_windows(@store.extent(episode), @shape))
+  // This step shortens a proof that each user's release repeats.
+  prove if victim is some(other) { (old self).extent(other) is not none }
+
+  // The evicted windows are taken away first, or the total could overflow in between.
+  if victim is some(other) and other != episode { recount(edit @numbering, other, @store, @shape) }
+
+  recount(edit @numbering, episode, @store, @shape)
 }
 
 // Closes an episode that has reached its true end, which may then be padded.
@@ -192,8 +200,9 @@ pub fn Ring.abandon(edit self, episode: EpisodeId) fails NotOpen {
 fn Ring.close(edit self, episode: EpisodeId, status: Status) fails NotOpen {
   require status is not :open
 
+  proof right_counts_are_limited(@numbering, @store, @shape)
   @store.close(episode, status)
-  @numbering.set(episode.number, count_windows(@store.extent(episode), @shape))
+  recount(edit @numbering, episode, @store, @shape)
 }
 
 pub fn Ring.window_count(self) -> Int { @numbering.total() }
@@ -213,10 +222,7 @@ pub fn Ring.locate(self, index: Int) -> Handle? {
   if not 0 <= index < @window_count() { return none }
   (number, offset) = @numbering.find(index)
   episode = @store.id(number)
-  extent = @extent(episode) else panic("an episode that has windows is stored")
-  start = starts_in(extent, @shape).first + offset * @shape.stride
-  length = @shape.length
-  Handle { episode, start, length, first: max(start, 0), end: min(start + length, extent.end) }
+  nth_handle(episode, @extent(episode), @shape, offset)
 }
 
 // Copies out the window at `index`, or returns none if that's outside `0..window_count()`.
@@ -290,11 +296,23 @@ pub spec fn Ring.pads_only_true_ends(self, window: Window<Step>) -> Bool {
   }
 }
 
+// This isn't generic, so its guards are proved once. In `locate`, a user's release rejected them.
+fn nth_handle(episode: EpisodeId, extent: Extent?, shape: Shape, offset: Int) -> Handle {
+  proved require 0 <= offset < count_windows(extent, shape)
+
+  stored = extent else never
+  start = starts_in(stored, shape).first + offset * shape.stride
+  length = shape.length
+  Handle { episode, start, length, first: max(start, 0), end: min(start + length, stored.end) }
+}
+
 fn copy_window<Step: Owned + Copy>(
   episode: Episode<Step>,
   handle: Handle,
   fill: Fill<Step>,
 ) -> Window<Step> {
+  require episode.evicted <= handle.first and handle.end <= episode.evicted + episode.steps.size
+
   mask = List.filled_by(handle.length, slot => handle.first <= handle.start + slot < handle.end)
   steps = List<Step>.filled_by(handle.length, slot => match fill {
     :constant(value) if not mask[slot] => value
@@ -305,8 +323,22 @@ fn copy_window<Step: Owned + Copy>(
   Window { steps, mask, handle }
 }
 
+fn recount<Step: Owned>(
+  edit numbering: Numbering,
+  episode: EpisodeId,
+  store: Store<Step>,
+  shape: Shape,
+) {
+  proved require store.owns(episode) and numbering.episodes.has(episode.number)
+  proved require can_number(store, shape) and others_are_limited(numbering, episode, store, shape)
+
+  proof recount_fits(numbering, episode, store, shape)
+  numbering.set(episode.number, count_windows(store.extent(episode), shape))
+}
+
 // Counts each episode's windows afresh, and leaves out the episodes that the store has forgotten.
 fn renumbered<Step: Owned>(stale: Numbering, store: Store<Step>, shape: Shape) -> Numbering {
+  proved require can_number(store, shape)
   claim every number in result.episodes { stale.episodes.has(number) }
   claim every number in stale.episodes {
     store.extent(store.id(number)) is none or result.episodes.has(number)
@@ -316,9 +348,11 @@ fn renumbered<Step: Owned>(stale: Numbering, store: Store<Step>, shape: Shape) -
 
   var fresh = Numbering()
   for at, number in stale.episodes {
+    invariant has_right_counts(fresh, store, shape)
     invariant every kept in fresh.episodes { stale.episodes[..at].has(kept) }
 
     if store.extent(store.id(number)) is some(extent) {
+      proof next_count_fits(fresh, number, store, shape)
       fresh.push(number, count_windows(extent, shape))
     }
   }
@@ -334,6 +368,10 @@ spec fn has_right_counts<Step: Owned>(
   every at, number in numbering.episodes {
     numbering.counts()[at] == count_windows(store.extent(store.id(number)), shape)
   }
+}
+
+spec fn can_number<Step: Owned>(store: Store<Step>, shape: Shape) -> Bool {
+  store.capacity * shape.length <= Int.max_value()
 }
 
 fn count_windows(extent: Extent?, shape: Shape) -> Int {

@@ -63,6 +63,26 @@ fn make_call(edit ring: Ring<Int>, call: Call) {
   }
 }
 
+// The `must` line in episodes.stet covers this package's guards. This covers std's as well, and
+// rules out any other call of `panic`.
+fn no_call_panics(
+  edit ring: Ring<Int>,
+  call: Call,
+  shape: Shape,
+  number: Int,
+  handle: Handle,
+  fill: Fill<Int>,
+) {
+  claim never panics except [stores.out_of_numbers]
+
+  _ = (ring.size(), ring.capacity(), ring.window_count(), ring.duplicate())
+  _ = (ring.extent(handle.episode), ring.step(handle.episode, number))
+  _ = (ring.locate(number), ring.window(number, fill))
+  _ = (ring.is_evicted(handle), ring.fetch(handle, fill))
+  _ = Ring<Int>.new(number, shape) catch _ {}
+  make_call(edit ring, call)
+}
+
 // Whatever calls follow, a position that has been written keeps its step or loses it for good. So
 // a handle never leads to other steps, and once it's evicted it stays so.
 fn a_step_is_never_replaced(

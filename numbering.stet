@@ -1,13 +1,17 @@
 // Numbers the windows of many episodes in a row, given how many each of them has.
 
-import ./tally { Tally, prefix }
+import ./tally { Tally, prefix, prefix_grows, sum_fits }
 
 // The episodes' numbers are in the order that they were opened, and the tally has a count for each.
 pub type Numbering { pub readonly episodes: List<Size>, tally: Tally }
   where episodes.size == tally.counts.size
-  claim every later in 0..@episodes.size {
-    every earlier in 0..later { @episodes[earlier] < @episodes[later] }
+  claim is_rising(@episodes)
+
+pub spec fn is_rising(episodes: [Size]) -> Bool {
+  every later in 0..episodes.size {
+    every earlier in 0..later { episodes[earlier] < episodes[later] }
   }
+}
 
 pub fn Numbering.new() -> Numbering { Numbering { episodes: [], tally: Tally() } }
 
@@ -21,6 +25,7 @@ pub spec fn Numbering.first_index(self, at: Int) -> Int { prefix(@counts(), at) 
 pub fn Numbering.push(edit self, episode: Size, count: Int) {
   require count >= 0
   proved require every listed in @episodes { listed < episode }
+  proved require sum_fits(@counts() + [count])
   claim @episodes == old @episodes + [episode] and @counts() == old @counts() + [count]
 
   @episodes.push(episode)
@@ -30,6 +35,10 @@ pub fn Numbering.push(edit self, episode: Size, count: Int) {
 pub fn Numbering.set(edit self, episode: Size, count: Int) {
   require count >= 0
   proved require @episodes.has(episode)
+  proved require every at, listed in @episodes {
+    if listed == episode { sum_fits(@counts().with_item_at(at, count)) }
+  }
+
   claim @episodes == old @episodes
   claim every at, listed in @episodes {
     @counts()[at] == if listed == episode { count } else { (old @counts())[at] }
@@ -71,9 +80,4 @@ pub proof fn finds_every_window(numbering: Numbering, at: Int, offset: Int) {
   found = numbering.tally.find(index).0
   prefix_grows(counts, found + 1, at)
   prefix_grows(counts, at + 1, found)
-}
-
-proof fn prefix_grows(counts: [Int], fewer: Int, more: Int) {
-  require every count in counts { count >= 0 }
-  claim if 0 <= fewer <= more <= counts.size { prefix(counts, fewer) <= prefix(counts, more) }
 }

@@ -34,6 +34,7 @@ pub BadShape is Shown {
 // `pad_before` and `pad_after` are the most padding that a window may have at each end.
 pub fn Shape.new(length: Int, stride: Int = 1, pad_before: Int = 0, pad_after: Int = 0) -> Shape
     fails BadShape {
+  claim never panics
   claim succeeds
     == (1 <= length <= 1 << 56
       and 1 <= stride <= 1 << 56
@@ -95,4 +96,11 @@ pub proof fn no_start_is_missed(extent: Extent, shape: Shape, start: Int) {
   spec starts = starts_in(extent, shape)
   spec offset = (start - starts.first) / shape.stride
   claim 0 <= offset < starts.count and start == starts.first + offset * shape.stride
+}
+
+// Each window holds a step, and a step is in at most `length` windows.
+pub proof fn steps_limit_windows(extent: Extent, shape: Shape) {
+  claim starts_in(extent, shape).count <= shape.length * (extent.end - extent.first)
+
+  prove starts_in(extent, shape).count <= extent.end - extent.first + shape.length - 1
 }

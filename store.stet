@@ -29,7 +29,7 @@ pub type Store<Step: Owned> {
   pub readonly capacity: Int,
   pub readonly opened: Size,
   pub readonly episodes: Map<Size, Episode<Step>>,
-  arrivals: Deque<Size>,  // The episode of each stored step, oldest first.
+  pub readonly arrivals: Deque<Size>,  // The episode of each stored step, oldest first.
 } where capacity >= 1
   claim @arrivals.size <= @capacity
   claim every number, _ in @episodes { number < @opened }
@@ -104,6 +104,7 @@ pub fn Store.open(edit self) -> EpisodeId {
 
   claim @has_same_steps(old self)
 
+  if @opened == 1 << 56 { out_of_numbers() }
   id = @id(@opened)
   @opened += 1
   @episodes[id.number] = Episode {}
@@ -162,12 +163,13 @@ fn evict_step<Step: Owned>(edit episodes: Map<Size, Episode<Step>>, number: Size
 }
 
 fn Episode.push(edit self, take step: Step) {
+  if @evicted + @steps.size == 1 << 56 { out_of_numbers() }
   @steps.push_back(step)
   @peak_size = max(@peak_size, @steps.size)
 }
 
 fn Episode.drop_first(edit self) {
-  proved require @steps.size > 0
+  require @steps.size > 0
 
   _ = @steps.pop_front()
   @evicted += 1
@@ -177,6 +179,11 @@ fn Episode.drop_first(edit self) {
     @steps.shrink_to_fit()
     @peak_size = @steps.size
   }
+}
+
+// This is the package's only panic. At ten million calls a second, it's two centuries away.
+pub fn out_of_numbers() -> never {
+  panic("a ring can number only 2^56 episodes, and 2^56 steps in each")
 }
 
 pub spec fn Store.is_duplicate_of(self, original: Store<Step>) -> Bool {

@@ -38,3 +38,12 @@ test "a closed episode refuses more, and nothing is evicted for that" {
   expect store.step(id, 0) == 7 and store.extent(id) == Extent { first: 0, end: 1, status }
   expect "{NotOpen { episode: id }}" == "episode 0 isn't open"
 }
+
+test "the last episode number and the last position can be used" {
+  var store = Store<Int>.new(1)
+  store.opened = (1 << 56) - 1
+  id = store.open()
+  store.episodes[id.number].evicted = (1 << 56) - 1
+  _ = store.append(id, 7)
+  expect id.number == (1 << 56) - 1 and store.step(id, (1 << 56) - 1) == 7
+}

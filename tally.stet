@@ -16,23 +16,28 @@ pub spec fn prefix(counts: [Int], n: Int) -> Int {
   if 0 < n <= counts.size { prefix(counts, n - 1) + counts[n - 1] } else { 0 }
 }
 
+pub spec fn sum_fits(counts: [Int]) -> Bool { prefix(counts, counts.size) <= Int.max_value() }
+
 spec fn node_sum(counts: [Int], node: Size) -> Int {
   prefix(counts, node) - prefix(counts, node - span(node))
 }
 
-// The lowest bit that's set in `node`.
+// The lowest bit that's set in `node`. With `node & -node`, users are warned that loops may not
+// end.
 fn span(node: Size) -> Size {
   claim result <= node and (node == 0 or result >= 1)
 
-  node & -node
+  node - (node & (node - 1))
 }
 
 pub fn Tally.new() -> Tally { Tally {} }
 
 pub fn Tally.push(edit self, count: Int) {
   require count >= 0
+  proved require sum_fits(@counts + [count])
   claim @counts == old @counts + [count]
 
+  prove every n in 0..=@counts.size { prefix(@counts + [count], n) == prefix(@counts, n) }
   node = @nodes.size + 1
   var sum = count, child = @nodes.size
   while child > node - span(node) {
@@ -40,11 +45,12 @@ pub fn Tally.push(edit self, count: Int) {
     invariant sum == count + @total - prefix(@counts, child)
     decreases child
 
+    proof prefix_grows(@counts, 0, child - span(child))
+    proof prefix_grows(@counts, child - span(child), @counts.size)
     sum += @nodes[child - 1]
     child -= span(child)
   }
 
-  prove every n in 0..=@counts.size { prefix(@counts + [count], n) == prefix(@counts, n) }
   @counts.push(count)
   @nodes.push(sum)
   @total += count
@@ -52,6 +58,7 @@ pub fn Tally.push(edit self, count: Int) {
 
 pub fn Tally.set(edit self, at: Size, count: Int) {
   require at < @counts.size, count >= 0
+  proved require sum_fits(@counts.with_item_at(at, count))
   claim @counts == (old @counts).with_item_at(at, count)
 
   change = count - @counts[at]
@@ -61,6 +68,7 @@ pub fn Tally.set(edit self, at: Size, count: Int) {
       == prefix(@counts, n) + if at < n { change } else { 0 }
   }
 
+  proof nodes_are_within_total(@counts.with_item_at(at, count))
   add_to_nodes(edit @nodes, at, change)
   @counts[at] = count
   @total += change
@@ -69,6 +77,10 @@ pub fn Tally.set(edit self, at: Size, count: Int) {
 // Adds `change` to each node whose sum includes the count at `at`.
 fn add_to_nodes(edit nodes: [Int], at: Size, change: Int) {
   require at < nodes.size
+  proved require every i, sum in nodes {
+    if covers(i + 1, at) { 0 <= sum + change <= Int.max_value() }
+  }
+
   claim every i, sum in nodes {
     sum == (old nodes)[i] + if covers(i + 1, at) { change } else { 0 }
   }
@@ -126,6 +138,22 @@ spec fn covers(node: Size, at: Int) -> Bool { node - span(node) <= at < node }
 // Whether `width` is a power of two that divides `at`.
 spec fn is_aligned(at: Size, width: Size) -> Bool {
   width >= 1 and span(width) == width and (at == 0 or span(at) >= width)
+}
+
+pub proof fn prefix_grows(counts: [Int], fewer: Int, more: Int) {
+  require every count in counts { count >= 0 }
+  claim if 0 <= fewer <= more <= counts.size { prefix(counts, fewer) <= prefix(counts, more) }
+}
+
+proof fn nodes_are_within_total(counts: [Int]) {
+  require counts.size <= Size.max_items(), every count in counts { count >= 0 }
+  claim every at in 0..counts.size {
+    0 <= node_sum(counts, at + 1) <= prefix(counts, counts.size)
+  } by {
+    prefix_grows(counts, 0, at + 1 - span(at + 1))
+    prefix_grows(counts, at + 1 - span(at + 1), at + 1)
+    prefix_grows(counts, at + 1, counts.size)
+  }
 }
 
 proof fn parent_is_next(node: Size, at: Size) {

@@ -8,14 +8,39 @@ trap 'rm -rf "$work"' EXIT
 cd "$work"
 stet new user tool empty
 cd user
-stet add "$package" lab/episodes
+stet add "$package" lab/episodes > ../notice
 echo '  may use Random' >> package.stet
+
+echo "The user is warned of out_of_numbers, but of no unproved guard or loop."
+cat ../notice
+grep -qF 'has 1 call of `panic`. ' ../notice
 
 echo "The README's example prints what its comments say."
 sed -n '/^```stet$/,/^```$/p' "$package/README.md" | grep -v '^```' > src/main.stet
 sed -n 's|.*Console.print.*  // ||p' src/main.stet > ../expected
 stet run > ../printed
 diff ../expected ../printed
+
+# A user's release proves some of the package's claims again, for the user's own type of step.
+echo "A program whose steps are records can be released."
+cat > src/main.stet << 'END'
+import lab/episodes { Ring, Shape }
+
+data Reading { sensors: List<F64>, label: Text, reward: F64 }
+
+fn main() {
+  var ring = Ring<Reading>.new(4, Shape(3, pad_before: 2))
+  episode = ring.open()
+  ring.append(episode, Reading { sensors: [0.5], label: "a", reward: 1.0 })
+  ring.finish(episode)
+  ring.abandon(ring.open())
+  ring.set_shape(Shape(1))
+  window = ring.duplicate().window(0) else return
+  Console.print("{window.steps.map(step => step.label).join(",")}")
+}
+END
+stet release
+test "$(out/main)" = a
 
 echo "A ring can't be copied, since the copy would accept the original's handles."
 cat > src/main.stet << 'END'
