@@ -22,8 +22,8 @@ spec fn node_sum(counts: [Int], node: Size) -> Int {
   prefix(counts, node) - prefix(counts, node - span(node))
 }
 
-// The lowest bit that's set in `node`. With `node & -node`, users are warned that loops may not
-// end.
+// The lowest bit that's set in `node`. If it's written as `node & -node`, `stet add` warns that
+// two loops may not end.
 fn span(node: Size) -> Size {
   claim result <= node and (node == 0 or result >= 1)
 

@@ -1,0 +1,38 @@
+#!/bin/sh
+# Checks that a ring's memory follows what it holds now, and not what has passed through it.
+# `stet eval --cost` counts the heap's bytes exactly, which a test can't.
+set -eu
+
+last_heap_size() { sed -n '$s/.* and \([0-9]*\) bytes of heap.*/\1/p'; }
+
+# Prints the most heap that a ring of 10,000 Ints holds, as the lines in $1 run $2 times.
+peak_heap() {
+  stet eval episodes.stet --cost << END | last_heap_size
+var ring = Ring<Int>.new(10_000, Shape(2)), slow = List<EpisodeId>()
+  for _ in 0..$2 {
+    episode = ring.open()
+    $1
+  }
+END
+}
+
+# Four times as many rounds may take only a quarter more memory.
+expect_steady() {
+  few=$(peak_heap "$3" "$2")
+  many=$(peak_heap "$3" $((4 * $2)))
+  echo "$1: $few bytes, and then $many"
+  test "$many" -lt $((few * 5 / 4))
+}
+
+expect_steady "Episodes that fill the ring and then stay open" 5 \
+  'for step in 0..10_000 { ring.append(episode, step) }'
+expect_steady "Episodes that fill the ring and then keep a step or two in it" 5 \
+  'slow.push(episode)
+    for step in 0..10_000 {
+      ring.append(episode, step)
+      if step % 5000 == 0 { for other in slow { ring.append(other, step) } }
+    }'
+expect_steady "Finished episodes of one step" 30000 \
+  'ring.append(episode, 0); ring.finish(episode)'
+expect_steady "Episodes abandoned with no steps" 1000 \
+  'ring.abandon(episode)'

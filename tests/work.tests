@@ -1,0 +1,86 @@
+// Calls stay cheap in a large ring. These tests count the runtime's steps, and not time, so a busy
+// machine can't change their results.
+
+import episodes { Ring, Shape }
+import runtime
+
+// The large size is 64 times the small one, but its logarithm is less than twice the small one's.
+const small = 256
+const large = 16_384
+
+fn steps_so_far() -> Int {
+  runtime.read(:test_steps) else panic("a test counts its steps")
+}
+
+// The mean work of `call` on each of `0..calls`.
+fn mean_work<E>(calls: Int, call: fn(Int) fails E) -> Int {
+  before = steps_so_far()
+  for turn in 0..calls { call(turn) }
+  (steps_so_far() - before) / calls
+}
+
+fn empty_ring(capacity: Int) -> Ring<Int> {
+  Ring<Int>.new(capacity, Shape(2, pad_before: 1, pad_after: 1))
+}
+
+fn add_episode(edit ring: Ring<Int>, steps: Int) {
+  episode = ring.open()
+  for step in 0..steps { ring.append(episode, step) }
+  if episode.number % 3 == 0 { ring.abandon(episode) } else { ring.finish(episode) }
+}
+
+fn ring_of_episodes(count: Int) -> Ring<Int> {
+  var ring = empty_ring(count)
+  for _ in 0..count { add_episode(edit ring, 1) }
+  ring
+}
+
+// This runs long enough to pay for dropping the forgotten episodes from the numbering.
+fn turnover_work(episodes: Int) -> Int {
+  var ring = ring_of_episodes(episodes)
+  mean_work(2 * episodes, _ => add_episode(edit ring, 1))
+}
+
+test "opening, appending and closing take logarithmic work" {
+  expect turnover_work(large) < 2 * turnover_work(small)
+}
+
+fn interleaving_work(producers: Int) -> Int {
+  var ring = empty_ring(producers / 2)
+  open = List.filled_by(producers, _ => ring.open())
+  mean_work(2 * producers, turn => ring.append(open[turn % producers], turn))
+}
+
+test "appending takes logarithmic work when every episode is open" {
+  expect interleaving_work(large) < 2 * interleaving_work(small)
+}
+
+fn fetching_work(episodes: Int) -> Int {
+  ring = ring_of_episodes(episodes)
+  mean_work(ring.window_count(), index => {
+    expect index < ring.window_count() and ring.window(index) is not none
+  })
+}
+
+test "counting and fetching windows take logarithmic work" {
+  expect fetching_work(large) < 2 * fetching_work(small)
+}
+
+fn reshaping_work_per_episode(episodes: Int) -> Int {
+  var ring = ring_of_episodes(episodes)
+  mean_work(1, _ => ring.set_shape(Shape(1))) / episodes
+}
+
+test "a new shape takes linear work" {
+  expect reshaping_work_per_episode(large) < 2 * reshaping_work_per_episode(small)
+}
+
+fn draining_work_per_step(steps: Int) -> Int {
+  var ring = empty_ring(steps)
+  add_episode(edit ring, steps)
+  mean_work(1, _ => add_episode(edit ring, 2 * steps)) / steps
+}
+
+test "evicting a step takes no more work from a long episode" {
+  expect draining_work_per_step(large) < 2 * draining_work_per_step(small)
+}
