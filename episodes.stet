@@ -348,7 +348,6 @@ fn renumbered<Step: Owned>(stale: Numbering, store: Store<Step>, shape: Shape) -
 
   var fresh = Numbering()
   for at, number in stale.episodes {
-    invariant has_right_counts(fresh, store, shape)
     invariant every kept in fresh.episodes { stale.episodes[..at].has(kept) }
 
     if store.extent(store.id(number)) is some(extent) {

@@ -62,12 +62,6 @@ pub proof fn finds_in_order(numbering: Numbering, earlier: Int, later: Int) {
   spec a = numbering.find(earlier)
   spec b = numbering.find(later)
   claim a.0 < b.0 or (a.0 == b.0 and a.1 < b.1)
-
-  prefix_grows(
-    numbering.counts(),
-    numbering.tally.find(later).0 + 1,
-    numbering.tally.find(earlier).0,
-  )
 }
 
 pub proof fn finds_every_window(numbering: Numbering, at: Int, offset: Int) {

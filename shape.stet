@@ -101,6 +101,4 @@ pub proof fn no_start_is_missed(extent: Extent, shape: Shape, start: Int) {
 // Each window holds a step, and a step is in at most `length` windows.
 pub proof fn steps_limit_windows(extent: Extent, shape: Shape) {
   claim starts_in(extent, shape).count <= shape.length * (extent.end - extent.first)
-
-  prove starts_in(extent, shape).count <= extent.end - extent.first + shape.length - 1
 }

@@ -147,13 +147,7 @@ pub proof fn prefix_grows(counts: [Int], fewer: Int, more: Int) {
 
 proof fn nodes_are_within_total(counts: [Int]) {
   require counts.size <= Size.max_items(), every count in counts { count >= 0 }
-  claim every at in 0..counts.size {
-    0 <= node_sum(counts, at + 1) <= prefix(counts, counts.size)
-  } by {
-    prefix_grows(counts, 0, at + 1 - span(at + 1))
-    prefix_grows(counts, at + 1 - span(at + 1), at + 1)
-    prefix_grows(counts, at + 1, counts.size)
-  }
+  claim every at in 0..counts.size { 0 <= node_sum(counts, at + 1) <= prefix(counts, counts.size) }
 }
 
 proof fn parent_is_next(node: Size, at: Size) {

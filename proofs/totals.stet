@@ -105,7 +105,6 @@ proof fn next_count_fits<Step: Owned>(
   spec counts = numbering.counts() + [count_windows(store.extent(store.id(next)), shape)]
   claim sum_fits(counts)
 
-  right_counts_are_limited(numbering, store, shape)
   count_is_limited(next, store, shape)
   limited_sum_fits(numbering.episodes + [next], counts, store, shape)
 }
