@@ -77,8 +77,24 @@ Windows are numbered in the order that their episodes were opened, and then by t
 ## What's proved
 - Each index below `window_count()` gives a valid window, and each valid window has exactly one index, in the order above.
 - A window's real steps are consecutive stored steps of one episode, so none is evicted. The mask marks exactly those, and the rest hold the fill.
-- In a window fetched by index, padding is only before a beginning that's still stored, or after the end of an episode that was passed to `finish`.
+- Whether a window is fetched by its index or by a kept handle, padding is only before a beginning that's still stored, or after the end of an episode that was passed to `finish`.
 - `append` stores its step at the end of its episode. It evicts only the oldest step, and only from a full ring, which never exceeds its capacity. No other call changes a step, and a call that fails changes nothing.
-- A handle is reported evicted exactly when one of its steps is gone. A step is never replaced and never comes back, so a handle never leads to other steps.
+- A handle is reported evicted exactly when one of its steps is gone, and a step never comes back. Until then, whatever calls come between, `fetch` gives the very window that the handle was made for.
+- An episode stays open until it's finished or abandoned, and is never reopened or extended after that.
+- If two rings have different tags, neither finds anything by the other's handles, or accepts its episodes.
+- Every call ends. No index is ever out of range, and no sum overflows. The only panic is for a ring that runs out of numbers.
 
-The proofs are checked for a ring of Ints, and are about calls that return. Some indexes and sums are checked at run time, and that those checks never fail is only tested. So are other types of step, and sharing between tasks. The tests also compare the whole package with a plain model. Time and memory were only measured.
+## Where the proofs stop
+- **Types.** They're checked for a ring of Ints. Other types of step are only tested, though your release proves again the parts that keep indexes and sums in range, which takes some seconds for each type.
+- **Tags.** That two rings' tags differ is left to chance, with one clash in 2^63 pairs. That each ring draws its own is only tested.
+- **Running out of numbers.** This is checked at run time. A ring panics if it's asked for more than 2^56 episodes, or for more than 2^56 steps in one. That's two centuries at ten million calls a second, and is the one `panic` that `stet add` reports.
+- **Running out of memory.** No proof rules it out. Fetching a window allocates its full length.
+
+## What's only tested
+- The whole package agrees with a plain model (tests/model.tests).
+- Tasks can share a ring (tests/producers.tests).
+- With 64 times as many episodes, a call does less than twice the work on average, and so does `set_shape` for each episode (tests/work.tests).
+- An idle or slow episode gives back the memory of its evicted steps, and a turnover of episodes doesn't add to a ring's memory (test/memory.sh).
+- Another project can add the package, run the example above and make a release (test/as-a-user.sh).
+
+The times under Cost were measured by hand.
