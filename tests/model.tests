@@ -12,6 +12,10 @@ const padding = -1
 
 fn Model.is_evicted(self, cell: Int) -> Bool { cell != padding and cell < @appended - @capacity }
 
+fn Model.is_stored(self, run: Int) -> Bool {
+  @runs[run].is_open or @runs[run].steps.any(cell => not @is_evicted(cell))
+}
+
 fn Model.windows(self) -> List<List<Int>> {
   var windows = List<List<Int>>()
   for run in @runs {
@@ -31,7 +35,7 @@ fn Model.windows(self) -> List<List<Int>> {
   windows
 }
 
-// A ring and a model that are given the same calls. `seen` has each window that was ever fetched.
+// A ring and a model that are given the same calls. `seen` has each window that this ring gave.
 type Pair {
   ring: Ring<Int>,
   model: Model,
@@ -73,6 +77,27 @@ fn Pair.close(edit self, run: Int, is_finished: Bool) {
 fn Pair.reshape(edit self, settings: Settings) {
   @ring.set_shape(shape_of(settings))
   @model.settings = settings
+}
+
+// Goes on with a duplicate in place of the ring. The model can't tell the difference.
+fn Pair.duplicate(edit self) {
+  @ring = @ring.duplicate()
+  for handle, _ in @seen { expect @ring.is_evicted(handle) }
+  @seen.clear()
+  for run, id in copy @ids {
+    found = find_episode(@ring, id.number)
+    expect (found is not none) == @model.is_stored(run)
+    @ids[run] = found else id
+  }
+}
+
+fn find_episode(ring: Ring<Int>, number: Int) -> EpisodeId? {
+  for index in 0..ring.window_count() {
+    handle = try ring.locate(index)
+    if handle.episode.number == number { return handle.episode }
+  }
+
+  none
 }
 
 fn Pair.compare(edit self) {
@@ -121,7 +146,12 @@ fn Draw.settings(self) -> Settings {
 }
 
 // A producer opens a new episode whenever it closes one. `append_to_any` may pick a closed one.
-type Action = append(Producer, Small) | append_to_any(u8) | close(Producer, Bool) | reshape(Draw)
+type Action =
+  | append(Producer, Small)
+  | append_to_any(u8)
+  | close(Producer, Bool)
+  | reshape(Draw)
+  | duplicate
 
 fn play(capacity: Int, settings: Settings, actions: [Action]) {
   var pair = Pair(capacity, settings)
@@ -131,6 +161,7 @@ fn play(capacity: Int, settings: Settings, actions: [Action]) {
       :append(producer, count) => for _ in 0..count { pair.append(runs[producer]) }
       :append_to_any(pick) => pair.append(Int(pick) % pair.ids.size)
       :reshape(draw) => pair.reshape(draw.settings())
+      :duplicate => pair.duplicate()
       :close(producer, is_finished) => {
         pair.close(runs[producer], is_finished)
         runs[producer] = pair.open()
