@@ -21,4 +21,3 @@
 - A step that no valid window reaches still takes up room until its turn to be evicted.
 - An episode may be finished or abandoned with no steps, and is then forgotten at once.
 - Two handles are equal when they name the same positions of the same episode, even under different strides.
-- A duplicate's episodes keep their numbers and statuses. To go on with one that's open, take its `EpisodeId` from one of the duplicate's handles.

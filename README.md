@@ -34,6 +34,7 @@ demo/main.stet is a longer example. To sample uniformly, draw an index below `wi
 | `Ring<Step>.new(capacity, shape)` | Makes a ring of at most `capacity` steps. It fails with `BadCapacity` unless `capacity * length`, which bounds the number of windows, is a positive Int. |
 | `set_shape(shape)` | Cuts the stored steps into other windows, and can fail in the same way. Old handles still work. |
 | `duplicate()` | Makes another ring with the same steps and windows, but its own handles and `EpisodeId`s. A ring can't be copied in any other way. |
+| `find_episode(number)` | Returns the ring's own `EpisodeId` for a stored or open episode, or else none. Episodes keep their numbers and statuses in a duplicate, so go on with one there by `twin.find_episode(episode.number)`. |
 | `open()` | Begins an episode, and returns its `EpisodeId`. |
 | `append(episode, step)` | Adds a step. A full ring evicts the step that arrived first, whichever episode has it. |
 | `finish(episode)` | Closes an episode at its true end, which may then be padded. |
@@ -81,6 +82,7 @@ Windows are numbered in the order that their episodes were opened, and then by t
 - `append` stores its step at the end of its episode. It evicts only the oldest step, and only from a full ring, which never exceeds its capacity. No other call changes a step, and a call that fails changes nothing.
 - A handle is reported evicted exactly when one of its steps is gone, and a step never comes back. Until then, whatever calls come between, `fetch` gives the very window that the handle was made for.
 - An episode stays open until it's finished or abandoned, and is never reopened or extended after that.
+- A duplicate has each of the original's episodes, with the same steps and status, and `find_episode` finds it.
 - If two rings have different tags, neither finds anything by the other's handles, or accepts its episodes.
 - Every call ends. No index is ever out of range, and no sum overflows. The only panic is for a ring that runs out of numbers.
 

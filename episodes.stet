@@ -98,7 +98,8 @@ pub fn Ring.new(capacity: Int, shape: Shape) -> Ring<Step> fails BadCapacity use
   Ring { shape, store: Store.new(capacity), numbering: Numbering() }
 }
 
-// Makes another ring with the same steps and windows. It has its own handles and EpisodeIds.
+// Makes another ring with the same steps and windows. It has its own handles and EpisodeIds, but
+// its episodes keep their numbers, so `find_episode` leads from the original's to its own.
 pub fn Ring.duplicate<Step: Owned + Copy>(self) -> Ring<Step> uses Random {
   claim result.shape == @shape and result.store.is_duplicate_of(@store)
 
@@ -128,6 +129,17 @@ pub fn Ring.size(self) -> Size {
   claim result <= @capacity()
 
   @store.size()
+}
+
+// Returns this ring's id for the episode with this number, or none if that was never opened, or is
+// closed and has no steps left.
+pub fn Ring.find_episode(self, number: Int) -> EpisodeId? {
+  claim every id: EpisodeId {
+    (result == id) == (id.number == number and @extent(id) is not none)
+  }
+
+  episode = @store.id(try Size.of(number))
+  if @extent(episode) is none { none } else { episode }
 }
 
 // Says what's stored of an episode. Returns none once it's closed and has no steps left.

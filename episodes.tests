@@ -149,26 +149,24 @@ test "a duplicate has the same windows, and neither ring answers for the other" 
   expect twin.fetch(ours.handle) is none and ring.fetch(theirs.handle) is none
 }
 
-// This is how NOTES.md says to go on with one of a duplicate's episodes.
-fn find_episode(ring: Ring<Int>, number: Int) -> EpisodeId? {
-  for index in 0..ring.window_count() {
-    handle = try ring.locate(index)
-    if handle.episode.number == number { return handle.episode }
-  }
-
-  none
-}
-
 test "a duplicate's open episode can go on, though it has no window yet" {
   var ring = Ring<Int>.new(10, Shape(4, pad_after: 1))
   episode = ring.open()
   ring.append_all(episode, [1, 2])
   var twin = ring.duplicate()
-  resumed = find_episode(twin, episode.number) else panic("the duplicate has this episode")
+  resumed = twin.find_episode(episode.number) else panic("the duplicate has this episode")
   twin.append(resumed, 3)
   twin.finish(resumed)
   expect twin.window_count() == 1 and twin.window(0, :constant(0))?.steps == [1, 2, 3, 0]
   expect ring.extent(episode) == Extent { first: 0, end: 2, status: :open }
+}
+
+test "a number finds nothing before its episode is opened, or once that's forgotten" {
+  var ring = Ring<Int>.new(1, Shape(1))
+  episode = ring.open()
+  expect ring.find_episode(0) == episode
+  ring.abandon(episode)
+  expect ring.find_episode(each(Int.min_value(), -1, 0, 1, Int.max_value())) is none
 }
 
 test "a steady turnover of episodes needs no more bookkeeping, even behind one that stays open" {

@@ -44,6 +44,16 @@ pub proof fn no_ring_answers_for_another(
   }
 }
 
+// Each episode can be reached in a duplicate, even one that has no window, and is just as it was.
+fn a_duplicate_has_every_episode(ring: Ring<Int>, episode: EpisodeId) -> Ring<Int> {
+  proved require ring.extent(episode) is not none
+  claim result.find_episode(episode.number) is some(twin)
+    and result.extent(twin) == ring.extent(episode)
+    and every position: Int { result.step(twin, position) == ring.step(episode, position) }
+
+  ring.duplicate()
+}
+
 type Call =
   | open
   | append(EpisodeId, Int)
@@ -76,7 +86,7 @@ fn no_call_panics(
   claim never panics except [stores.out_of_numbers]
 
   _ = (ring.size(), ring.capacity(), ring.window_count(), ring.duplicate())
-  _ = (ring.extent(handle.episode), ring.step(handle.episode, number))
+  _ = (ring.find_episode(number), ring.extent(handle.episode), ring.step(handle.episode, number))
   _ = (ring.locate(number), ring.window(number, fill))
   _ = (ring.is_evicted(handle), ring.fetch(handle, fill))
   _ = Ring<Int>.new(number, shape) catch _ {}

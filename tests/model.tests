@@ -85,19 +85,10 @@ fn Pair.duplicate(edit self) {
   for handle, _ in @seen { expect @ring.is_evicted(handle) }
   @seen.clear()
   for run, id in copy @ids {
-    found = find_episode(@ring, id.number)
+    found = @ring.find_episode(id.number)
     expect (found is not none) == @model.is_stored(run)
     @ids[run] = found else id
   }
-}
-
-fn find_episode(ring: Ring<Int>, number: Int) -> EpisodeId? {
-  for index in 0..ring.window_count() {
-    handle = try ring.locate(index)
-    if handle.episode.number == number { return handle.episode }
-  }
-
-  none
 }
 
 fn Pair.compare(edit self) {
