@@ -80,6 +80,7 @@ Windows are numbered in the order that their episodes were opened, and then by t
 - A window's real steps are consecutive stored steps of one episode, so none is evicted. The mask marks exactly those, and the rest hold the fill.
 - Whether a window is fetched by its index or by a kept handle, padding is only before a beginning that's still stored, or after the end of an episode that was passed to `finish`.
 - `append` stores its step at the end of its episode. It evicts only the oldest step, and only from a full ring, which never exceeds its capacity. No other call changes a step, and a call that fails changes nothing.
+- Positions never skip, even in an open episode whose steps have all been evicted. `size()` grows by one with each append until the ring is full.
 - A handle is reported evicted exactly when one of its steps is gone, and a step never comes back. Until then, whatever calls come between, `fetch` gives the very window that the handle was made for.
 - An episode stays open until it's finished or abandoned, and is never reopened or extended after that.
 - A duplicate has each of the original's episodes, with the same steps and status, and `find_episode` finds it.

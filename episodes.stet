@@ -47,6 +47,12 @@ pub unique type Ring<Step: Owned> {
   }
   claim every pub method except [set_shape] { @shape == old @shape }
   claim every pub method except [append] { @store.has_same_steps(old @store) }
+  claim every pub method except [append] { @size() == (old self).size() }
+  claim every pub method except [append] {
+    every id: EpisodeId {
+      if (old self).extent(id) is some(was) and @extent(id) is some(now) { now.end == was.end }
+    }
+  }
   claim every pub method except [finish] {
     every id: EpisodeId {
       if @extent(id)?.status == :finished { (old self).extent(id)?.status == :finished }
@@ -171,6 +177,14 @@ pub fn Ring.append(edit self, episode: EpisodeId, take step: Step) fails NotOpen
   claim succeeds == ((old self).extent(episode)?.status == :open)
   claim if fails { identical(self, old self) }
   claim if succeeds { @store.has_appended(old @store, episode, old step) }
+  claim if succeeds { @size() == min((old self).size() + 1, @capacity()) }
+
+  // An episode's end counts the steps that it was given, even once all of them are evicted.
+  claim every id: EpisodeId {
+    if succeeds and (old self).extent(id) is some(was) and @extent(id) is some(now) {
+      now.end == was.end + Int(id == episode)
+    }
+  }
 
   proof right_counts_are_limited(@numbering, @store, @shape)
   victim = @store.append(episode, step)
