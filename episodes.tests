@@ -43,6 +43,17 @@ test "finishing adds the padded windows at the end, and abandoning doesn't" {
   expect places(ring) == [(0, 0), (0, 1), (1, 0)]
 }
 
+test "NotOpen names the episode that was refused" {
+  var ring = Ring<Int>.new(1, Shape(1)), other = Ring<Int>.new(1, Shape(1))
+  _ = ring.open()
+  closed = ring.open()
+  ring.finish(closed)
+  refused = each(closed, other.open())
+  expect ring.append(refused, 0) fails NotOpen { episode } and episode == refused
+  expect ring.finish(refused) fails NotOpen { episode } and episode == refused
+  expect ring.abandon(refused) fails NotOpen { episode } and episode == refused
+}
+
 test "a capacity is refused if it holds nothing, or could have too many windows to number" {
   expect Ring<Int>.new(each(0, -1, Int.min_value(), 1 << 62), Shape(2)) fails BadCapacity { .. }
   expect Ring<Int>.new((1 << 62) - 1, Shape(2)).window_count() == 0
