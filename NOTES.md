@@ -5,7 +5,8 @@
 - **Where does the stride count from?** Taken as the episode's true beginning, less the padding allowed there. Counting from the oldest stored step would move every window at each eviction.
 - **What is a padding policy?** Taken as the most padding that a window may have at each end. What fills that padding is chosen at each fetch.
 - **What if a producer stops before the true end?** The spec doesn't say. It can abandon its episode, which keeps its steps and is never padded at its end.
-- **May a ring use Random, and refuse to be copied?** Taken as yes, since rule 5 needs both. Rings can only be told apart by a tag, and a caller who chose the tags could give two rings the same one. A plain copy would share its original's tag, and then hold different steps.
+- **May a ring use Random, and refuse to be copied?** Taken as yes, since rule 5 needs both. Rings can only be told apart by a tag, and a caller who chose the tags could give two rings the same one. A plain copy would share its original's tag, and then hold different steps. Rule 5 fails between rings that a program makes under its own `Random`, if that repeats its numbers.
+- **Does the bound cover bytes?** Taken as no: the capacity counts steps. Episodes keep spare room, and nothing limits how many are open. Giving the room back as an episode closes would save memory, at the price of moving its steps.
 
 ## Rules that must always hold
 1. A window holds consecutive steps of one episode, just as I appended them.

@@ -64,10 +64,10 @@ Windows are numbered in the order that their episodes were opened, and then by t
 - An index can mean another window after any change. To remember a window, keep its handle.
 - A handle or an `EpisodeId` works only with the ring that it came from. Any other reports the handle as evicted, and the episode as `NotOpen`.
 - Close every episode. An open one keeps a small record even when all its steps are evicted.
-- Tasks can share a ring through a port, as in `shared port Replay = Ring<Int> { open, append, finish, window_count, window }`. Don't wait between counting and fetching. tests/producers.tests shows how.
+- Tasks can share a ring through a port, as in `shared port Replay = Ring<Int> { open, append, finish, window_count, window }`. Don't wait between counting and fetching, and always pass `fill`, since a port has no defaults. tests/producers.tests shows how. With a `locked port`, another core can run between the two calls, so be ready for none.
 
 ## Cost
-`open`, `append`, `finish`, `abandon` and `locate` take amortized time that's logarithmic in the number of episodes, and `set_shape` takes linear time. A step is stored once, however many windows hold it. bench/main.stet times a full ring of a million Ints, with 16 producers and windows of 32:
+`open`, `append`, `finish`, `abandon` and `locate` take amortized time that's logarithmic in the number of episodes, and `set_shape` takes linear time. A step is stored once, however many windows hold it, but each episode keeps spare room. A full ring of 7 KB steps took 1.5 to 2.4 times their size, and 4 times with episodes of one step. bench/main.stet times a full ring of a million Ints, with 16 producers and windows of 32:
 
 | Steps in an episode | An append | A random window |
 |-|-|-|
@@ -89,9 +89,9 @@ Windows are numbered in the order that their episodes were opened, and then by t
 
 ## Where the proofs stop
 - **Types.** They're checked for a ring of Ints. Other types of step are only tested, though your release proves again the parts that keep indexes and sums in range, which takes some seconds for each type.
-- **Tags.** That two rings' tags differ is left to chance, with one clash in 2^63 pairs. That each ring draws its own is only tested.
+- **Tags.** That two rings' tags differ is left to chance, with one clash in 2^63 pairs. That each ring draws its own is only tested. If you replace `Random` with a provider that repeats itself, such as one that's seeded afresh for each ring, the tags are the same, and one ring's handle fetches another's steps with no warning. For samples that repeat, use `random.new(seed)` and leave `Random` alone.
 - **Running out of numbers.** This is checked at run time. A ring panics if it's asked for more than 2^56 episodes, or for more than 2^56 steps in one. That's two centuries at ten million calls a second, and is the one `panic` that `stet add` reports.
-- **Running out of memory.** No proof rules it out. Fetching a window allocates its full length.
+- **Running out of memory.** No proof rules it out. Fetching a window allocates its full length, and one that's too long for memory stops the program.
 
 ## What's only tested
 - The whole package agrees with a plain model (tests/model.tests).
@@ -100,4 +100,4 @@ Windows are numbered in the order that their episodes were opened, and then by t
 - An idle or slow episode gives back the memory of its evicted steps, and a turnover of episodes doesn't add to a ring's memory (test/memory.sh).
 - Another project can add the package, run the example above and make a release (test/as-a-user.sh).
 
-The times under Cost were measured by hand.
+The times and sizes under Cost were measured by hand.
