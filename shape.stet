@@ -70,19 +70,39 @@ pub data Starts { first: Int, count: Int } where count >= 0
 pub fn starts_in(extent: Extent, shape: Shape) -> Starts {
   claim never panics
 
-  skipped = if extent.first == 0 {
-    0
-  } else {
-    (extent.first + shape.pad_before).ceil_div(shape.stride)
-  }
-
-  first = skipped * shape.stride - shape.pad_before
+  first = first_rank(extent, shape) * shape.stride - shape.pad_before
   padded_end = extent.end + if extent.status is :finished { shape.pad_after } else { 0 }
   slack = padded_end - shape.length - first
   Starts {
     first,
     count: if slack < 0 or extent.first == extent.end { 0 } else { slack / shape.stride + 1 },
   }
+}
+
+// A window's rank counts the strides from `-pad_before` to its start, so only a new shape changes
+// it. An episode's valid windows have the ranks in `first..end`.
+pub data Ranks { first: Int, end: Int } where 0 <= first <= end
+
+pub fn Ranks.count(self) -> Int { @end - @first }
+
+pub fn Ranks.has(self, rank: Int) -> Bool { @first <= rank < @end }
+
+pub fn ranks_in(extent: Extent?, shape: Shape) -> Ranks {
+  stored = extent else return Ranks { first: 0, end: 0 }
+  first = first_rank(stored, shape)
+  Ranks { first, end: first + starts_in(stored, shape).count }
+}
+
+// Returns the rank of the valid window that starts here, or none if there isn't one.
+pub fn rank_at(extent: Extent?, shape: Shape, start: Int) -> Int? {
+  distance = try start.checked_add(shape.pad_before)
+  rank = distance / shape.stride
+  if distance % shape.stride == 0 and ranks_in(extent, shape).has(rank) { rank } else { none }
+}
+
+// The number of windows that eviction has ruled out.
+fn first_rank(extent: Extent, shape: Shape) -> Int {
+  if extent.first == 0 { 0 } else { (extent.first + shape.pad_before).ceil_div(shape.stride) }
 }
 
 pub proof fn each_start_is_valid(extent: Extent, shape: Shape, offset: Int) {

@@ -29,6 +29,18 @@ test "no window is all padding" {
   expect starts(shape, 0, 1, :finished) == [-2, -1, 0]
 }
 
+test "a window keeps its rank until it's evicted, and no other start has one" {
+  shape = Shape(3, stride: 2, pad_before: 1)
+  whole = Extent { first: 0, end: 6, status: :open }
+  cut = Extent { first: 2, end: 8, status: :open }
+  expect ranks_in(whole, shape) == Ranks { first: 0, end: 3 }
+  expect ranks_in(cut, shape) == Ranks { first: 2, end: 4 }
+  expect rank_at(whole, shape, -1) == 0 and rank_at(cut, shape, 1) is none
+  expect rank_at(whole, shape, 3) == 2 and rank_at(cut, shape, 3) == 2
+  expect rank_at(none, shape, -1) is none
+  expect rank_at(whole, shape, each(Int.min_value(), -3, -2, 0, 5, Int.max_value())) is none
+}
+
 test "the largest shape doesn't overflow" {
   most = 1 << 56
   shape = Shape(most, stride: most, pad_before: most - 1, pad_after: most - 1)
