@@ -8,12 +8,14 @@ pub module
 must only panic explicitly
 must terminate
 
-part laws, proofs/totals
+part weighing, laws, proofs/totals
 
 import ./numbering { Numbering, finds_every_window, finds_in_order, is_rising }
-import ./shape as shapes { starts_in }
+import ./row { Row }
+import ./shape as shapes { rank_at, ranks_in, starts_in }
 import ./store as stores { Episode, Store }
 import ./tally { prefix, sum_fits }
+import ./weights { Weights }
 
 pub type Shape = shapes.Shape
 pub type BadShape = shapes.BadShape
@@ -29,6 +31,7 @@ pub unique type Ring<Step: Owned> {
   pub readonly shape: Shape,
   store: Store<Step>,
   numbering: Numbering,
+  weights: Weights,
 }
   claim can_number(@store, @shape)
   // The numbering is never out of date.
@@ -101,20 +104,24 @@ pub fn Ring.new(capacity: Int, shape: Shape) -> Ring<Step> fails BadCapacity use
   }
 
   check_capacity(capacity, shape)
-  Ring { shape, store: Store.new(capacity), numbering: Numbering() }
+  numbering = Numbering()
+  weights = Weights(limit_for(capacity, shape), Map(), numbering)
+  Ring { shape, store: Store.new(capacity), numbering, weights }
 }
 
-// Makes another ring with the same steps and windows. It has its own handles and EpisodeIds, but
-// its episodes keep their numbers, so `find_episode` leads from the original's to its own.
+// Makes another ring with the same steps, windows and weights. It has its own handles and
+// EpisodeIds, but its episodes keep their numbers, so `find_episode` leads from the original's to
+// its own.
 pub fn Ring.duplicate<Step: Owned + Copy>(self) -> Ring<Step> uses Random {
   claim result.shape == @shape and result.store.is_duplicate_of(@store)
 
   prove every number, _ in @store.episodes { @extent(@store.id(number)) is not none }
-  Ring { shape: @shape, store: @store.duplicate(), numbering: @numbering }
+  Ring { shape: @shape, store: @store.duplicate(), numbering: @numbering, weights: @weights }
 }
 
-// Cuts the same steps into other windows, in time that's proportional to the number of episodes.
-// A handle from before still names the window that it did.
+// Cuts the same steps into other windows, in time that's proportional to the number of episodes, or
+// of windows once weights have been changed. A handle from before still names the window that it
+// did, and a window that stays valid keeps its weight.
 pub fn Ring.set_shape(edit self, shape: Shape) fails BadCapacity {
   claim succeeds == (@capacity() * shape.length <= Int.max_value())
   claim if succeeds {
@@ -125,6 +132,8 @@ pub fn Ring.set_shape(edit self, shape: Shape) fails BadCapacity {
 
   check_capacity(@capacity(), shape)
   @numbering = renumbered(@numbering, @store, shape)
+  rows = recut_rows(@weights, @store, @shape, shape)
+  @weights = Weights(limit_for(@store.capacity, shape), rows, @numbering)
   @shape = shape
 }
 
@@ -165,10 +174,12 @@ pub fn Ring.open(edit self) -> EpisodeId {
   // Forgotten episodes are dropped once they outnumber the rest, which spreads the cost thinly.
   if @numbering.episodes.size > 2 * @store.episodes.size {
     @numbering = renumbered(@numbering, @store, @shape)
+    @weights.follow_renumbering(@numbering)
   }
 
   episode = @store.open()
   @numbering.push(episode.number, 0)
+  @weights.follow_open()
   episode
 }
 
@@ -193,9 +204,11 @@ pub fn Ring.append(edit self, episode: EpisodeId, take step: Step) fails NotOpen
   prove if victim is some(other) { (old self).extent(other) is not none }
 
   // The evicted windows are taken away first, or the total could overflow in between.
-  if victim is some(other) and other != episode { recount(edit @numbering, other, @store, @shape) }
+  if victim is some(other) and other != episode {
+    recount(edit @numbering, edit @weights, other, @store, @shape)
+  }
 
-  recount(edit @numbering, episode, @store, @shape)
+  recount(edit @numbering, edit @weights, episode, @store, @shape)
 }
 
 // Closes an episode that has reached its true end, which may then be padded.
@@ -228,7 +241,7 @@ fn Ring.close(edit self, episode: EpisodeId, status: Status) fails NotOpen {
 
   proof right_counts_are_limited(@numbering, @store, @shape)
   @store.close(episode, status)
-  recount(edit @numbering, episode, @store, @shape)
+  recount(edit @numbering, edit @weights, episode, @store, @shape)
 }
 
 pub fn Ring.window_count(self) -> Int { @numbering.total() }
@@ -351,6 +364,7 @@ fn copy_window<Step: Owned + Copy>(
 
 fn recount<Step: Owned>(
   edit numbering: Numbering,
+  edit weights: Weights,
   episode: EpisodeId,
   store: Store<Step>,
   shape: Shape,
@@ -359,7 +373,9 @@ fn recount<Step: Owned>(
   proved require can_number(store, shape) and others_are_limited(numbering, episode, store, shape)
 
   proof recount_fits(numbering, episode, store, shape)
-  numbering.set(episode.number, count_windows(store.extent(episode), shape))
+  ranks = ranks_in(store.extent(episode), shape)
+  numbering.set(episode.number, ranks.count())
+  weights.follow_recount(episode.number, ranks, numbering)
 }
 
 // Counts each episode's windows afresh, and leaves out the episodes that the store has forgotten.

@@ -44,7 +44,18 @@ pub fn Numbering.set(edit self, episode: Size, count: Int) {
     @counts()[at] == if listed == episode { count } else { (old @counts())[at] }
   }
 
-  @tally.set(@episodes.partition_point(listed => listed < episode), count)
+  @tally.set(@place_of(episode), count)
+}
+
+// Where an episode is in `episodes`.
+pub fn Numbering.place_of(self, episode: Size) -> Size {
+  @episodes.partition_point(listed => listed < episode)
+}
+
+pub fn Numbering.count_at(self, at: Int) -> Int {
+  require 0 <= at < @episodes.size
+
+  @tally.counts[at]
 }
 
 // Returns the episode that has this window, and how many of that episode's windows come before it.

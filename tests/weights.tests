@@ -1,0 +1,91 @@
+// Weights, as a user of the package sees them.
+
+import episodes { BadWeight, EpisodeId, Handle, Ring, Shape }
+
+fn add_episode(edit ring: Ring<Int>, steps: [Int]) -> ignorable EpisodeId {
+  episode = ring.open()
+  for step in steps { ring.append(episode, step) }
+  episode
+}
+
+fn handle_at(ring: Ring<Int>, index: Int) -> Handle {
+  ring.locate(index) else panic("the index is in range")
+}
+
+fn weights(ring: Ring<Int>) -> List<Int> {
+  List.filled_by(
+    ring.window_count(),
+    index => ring.weight(handle_at(ring, index)) else panic("a valid window has a weight"),
+  )
+}
+
+fn set_weights(edit ring: Ring<Int>, by_index: [Int]) {
+  for index, weight in by_index { expect ring.set_weight(handle_at(ring, index), weight) }
+}
+
+// A full ring whose windows start at -1, 0, 1 and 2, and weigh 1, 5, 0 and 1.
+fn weighted_ring() -> Ring<Int> {
+  var ring = Ring<Int>.new(4, Shape(3, pad_before: 1, pad_after: 1))
+  episode = add_episode(edit ring, [10, 20, 30, 40])
+  ring.finish(episode)
+  expect List.filled_by(4, index => handle_at(ring, index).start) == [-1, 0, 1, 2]
+  expect ring.total_weight() == 4
+  expect ring.set_weight(handle_at(ring, 1), 5)
+  expect ring.set_weight(handle_at(ring, 2), 0)
+  ring
+}
+
+test "weights add up, and leave the indexes alone" {
+  ring = weighted_ring()
+  expect weights(ring) == [1, 5, 0, 1] and ring.total_weight() == 7
+  expect ring.window_count() == 4 and ring.locate(2)?.start == 1
+}
+
+test "an update that comes after its window's eviction sets nothing" {
+  var ring = weighted_ring()
+  kept = handle_at(ring, 1)
+  add_episode(edit ring, [99])
+  expect ring.total_weight() == 1
+  expect not ring.set_weight(kept, 9)
+  expect ring.weight(kept) is none and ring.total_weight() == 1
+}
+
+test "a weight that's out of range fails, whatever the handle" {
+  var ring = weighted_ring()
+  most = Int.max_value() / 12
+  handle = each(handle_at(ring, 0), handle_at(weighted_ring(), 0))
+  bad = each(Int.min_value(), -1, most + 1, Int.max_value())
+  expect ring.weight_limit() == most
+  expect ring.set_weight(handle, bad) fails BadWeight { weight, limit }
+    and weight == bad
+    and limit == most
+  expect weights(ring) == [1, 5, 0, 1]
+  expect ring.set_weight(handle_at(ring, 0), most)
+  expect "{BadWeight { weight: -1, limit: 7 }}" == "a weight must be from 0 to 7, but is -1"
+}
+
+test "a new shape keeps the weights of the windows that stay, and forgets the rest for good" {
+  var ring = Ring<Int>.new(10, Shape(2))
+  add_episode(edit ring, [10, 11, 12, 13, 14])
+  set_weights(edit ring, [2, 3, 4, 5])
+  kept = handle_at(ring, 1)
+  ring.set_shape(Shape(2, stride: 2))
+  expect not ring.set_weight(kept, 9)
+  expect ring.total_weight() == 6
+  expect ring.fetch(kept)?.steps == [11, 12] and ring.weight(kept) is none
+  ring.set_shape(Shape(2))
+  expect weights(ring) == [2, 1, 4, 1]
+  ring.set_shape(Shape(2, pad_before: 1))
+  expect weights(ring) == [1, 2, 1, 4, 1]
+  ring.set_shape(Shape(3))
+  expect weights(ring) == [1, 1, 1] and ring.weight(kept) is none
+}
+
+test "a duplicate begins with the same weights, and then has its own" {
+  ring = weighted_ring()
+  var twin = ring.duplicate()
+  expect not twin.set_weight(handle_at(ring, 1), 2)
+  expect twin.weight(handle_at(ring, 1)) is none and twin.total_weight() == 7
+  expect twin.set_weight(handle_at(twin, 1), 2)
+  expect twin.total_weight() == 4 and ring.total_weight() == 7
+}

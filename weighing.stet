@@ -1,0 +1,70 @@
+// The calls that weigh a ring's windows.
+
+part of episodes
+
+// The weight is negative, or above the ring's limit.
+pub data BadWeight { weight: Int, limit: Int }
+
+pub BadWeight is Shown {
+  fn text(self) -> Text { "a weight must be from 0 to {@limit}, but is {@weight}" }
+}
+
+// The most that a window may weigh, which keeps the total within an Int.
+pub fn Ring.weight_limit(self) -> Int { @weights.limit }
+
+// The sum of the valid windows' weights.
+pub fn Ring.total_weight(self) -> Int { @weights.total(@numbering) }
+
+// Returns none if the handle is evicted, is another ring's, or names no valid window under the
+// present shape.
+pub fn Ring.weight(self, handle: Handle) -> Int? {
+  @weights.get(handle.episode.number, try rank_of(handle, @extent(handle.episode), @shape))
+}
+
+// Returns false, and changes nothing, if `weight(handle)` is none.
+pub fn Ring.set_weight(edit self, handle: Handle, weight: Int) -> ignorable Bool fails BadWeight {
+  check_weight(weight, @weight_limit())
+  extent = @extent(handle.episode)
+  rank = rank_of(handle, extent, @shape) else return false
+  @weights.set(handle.episode.number, ranks_in(extent, @shape), rank, weight, @numbering)
+  true
+}
+
+fn rank_of(handle: Handle, extent: Extent?, shape: Shape) -> Int? {
+  if handle.length == shape.length { rank_at(extent, shape, handle.start) } else { none }
+}
+
+// Works out the rows for a new shape.
+fn recut_rows<Step: Owned>(
+  weights: Weights,
+  store: Store<Step>,
+  before: Shape,
+  after: Shape,
+) -> Map<Size, Row> {
+  var rows = Map<Size, Row>()
+  for number, _ in store.episodes {
+    if before.length == after.length and weights.has_row(number) {
+      row = recut_row(weights, number, store.extent(store.id(number)), before, after)
+      if row.ranks.count() > 0 { rows[number] = row }
+    }
+  }
+
+  rows
+}
+
+fn recut_row(weights: Weights, number: Size, extent: Extent?, before: Shape, after: Shape) -> Row {
+  Row(ranks_in(extent, after), rank => {
+    start = rank * after.stride - after.pad_before
+    if rank_at(extent, before, start) is some(was) { weights.get(number, was) } else { 1 }
+  })
+}
+
+fn limit_for(capacity: Int, shape: Shape) -> Int {
+  require capacity >= 1
+
+  Int.max_value() / (capacity * shape.length)
+}
+
+fn check_weight(weight: Int, limit: Int) fails BadWeight {
+  if not 0 <= weight <= limit { fail BadWeight { weight, limit } }
+}
