@@ -30,6 +30,15 @@ pub fn Ring.set_weight(edit self, handle: Handle, weight: Int) -> ignorable Bool
   true
 }
 
+// Returns the handle of the window that owns `point`, or none if that's outside
+// `0..total_weight()`. The windows are laid out in index order, each as wide as its weight.
+pub fn Ring.locate_point(self, point: Int) -> Handle? {
+  if not 0 <= point < @total_weight() { return none }
+  (number, offset) = @weights.find(point, @numbering)
+  episode = @store.id(number)
+  nth_handle(episode, @extent(episode), @shape, offset)
+}
+
 fn rank_of(handle: Handle, extent: Extent?, shape: Shape) -> Int? {
   if handle.length == shape.length { rank_at(extent, shape, handle.start) } else { none }
 }

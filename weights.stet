@@ -25,6 +25,17 @@ pub fn Weights.has_row(self, episode: Size) -> Bool { @rows.has(episode) }
 // The weight of a valid window.
 pub fn Weights.get(self, episode: Size, rank: Int) -> Int { @rows.get(episode)?.get(rank) else 1 }
 
+// Returns the episode that has this point, and how many of its windows come before the point's.
+pub fn Weights.find(self, point: Int, numbering: Numbering) -> (Size, Int) {
+  require 0 <= point < @total(numbering)
+
+  totals = @totals else return numbering.find(point)
+  (at, within) = totals.find(point)
+  episode = numbering.episodes[at]
+  row = @rows.get(episode) else return (episode, within)
+  (episode, row.find(within) - row.ranks.first)
+}
+
 // Sets the weight of one of an episode's windows, which have these `ranks`.
 pub fn Weights.set(
   edit self,

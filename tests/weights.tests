@@ -19,6 +19,14 @@ fn weights(ring: Ring<Int>) -> List<Int> {
   )
 }
 
+// The episode's number and the start of the window at each point.
+fn places(ring: Ring<Int>) -> List<(Int, Int)> {
+  List.filled_by(ring.total_weight(), point => {
+    handle = ring.locate_point(point) else panic("the point is in range")
+    (Int(handle.episode.number), handle.start)
+  })
+}
+
 fn set_weights(edit ring: Ring<Int>, by_index: [Int]) {
   for index, weight in by_index { expect ring.set_weight(handle_at(ring, index), weight) }
 }
@@ -39,6 +47,12 @@ test "weights add up, and leave the indexes alone" {
   ring = weighted_ring()
   expect weights(ring) == [1, 5, 0, 1] and ring.total_weight() == 7
   expect ring.window_count() == 4 and ring.locate(2)?.start == 1
+}
+
+test "each window owns as many points as its weight" {
+  ring = weighted_ring()
+  expect places(ring) == [(0, -1), (0, 0), (0, 0), (0, 0), (0, 0), (0, 0), (0, 2)]
+  expect ring.locate_point(each(Int.min_value(), -1, 7, Int.max_value())) is none
 }
 
 test "an update that comes after its window's eviction sets nothing" {
