@@ -105,7 +105,7 @@ pub fn Ring.new(capacity: Int, shape: Shape) -> Ring<Step> fails BadCapacity use
 
   check_capacity(capacity, shape)
   numbering = Numbering()
-  weights = Weights(limit_for(capacity, shape), Map(), numbering)
+  weights = Weights(limit_for(capacity, shape), starting: 1, rows: Map(), numbering: numbering)
   Ring { shape, store: Store.new(capacity), numbering, weights }
 }
 
@@ -122,8 +122,8 @@ pub fn Ring.duplicate<Step: Owned + Copy>(self) -> Ring<Step> uses Random {
 // Cuts the same steps into other windows, in time that's proportional to the number of episodes, or
 // of windows once weights have been changed. A handle from before still names the window that it
 // did, and a window that stays valid keeps its weight.
-pub fn Ring.set_shape(edit self, shape: Shape) fails BadCapacity {
-  claim succeeds == (@capacity() * shape.length <= Int.max_value())
+pub fn Ring.set_shape(edit self, shape: Shape) fails BadCapacity | StartingWeightTooLarge {
+  claim succeeds == (@capacity() * shape.length * max(@starting_weight(), 1) <= Int.max_value())
   claim if succeeds {
     @shape == shape and identical(@store, old @store)
   } else {
@@ -131,9 +131,13 @@ pub fn Ring.set_shape(edit self, shape: Shape) fails BadCapacity {
   }
 
   check_capacity(@capacity(), shape)
+  limit = limit_for(@capacity(), shape)
+  starting = @starting_weight()
+  if starting > limit { fail StartingWeightTooLarge { weight: starting, limit } }
+
   @numbering = renumbered(@numbering, @store, shape)
   rows = recut_rows(@weights, @store, @shape, shape)
-  @weights = Weights(limit_for(@store.capacity, shape), rows, @numbering)
+  @weights = Weights(limit, starting, rows, @numbering)
   @shape = shape
 }
 
@@ -197,6 +201,7 @@ pub fn Ring.append(edit self, episode: EpisodeId, take step: Step) fails NotOpen
     }
   }
 
+  @prepare_for_windows(episode)
   proof right_counts_are_limited(@numbering, @store, @shape)
   victim = @store.append(episode, step)
 
@@ -239,6 +244,7 @@ pub fn Ring.abandon(edit self, episode: EpisodeId) fails NotOpen {
 fn Ring.close(edit self, episode: EpisodeId, status: Status) fails NotOpen {
   require status is not :open
 
+  if status is :finished { @prepare_for_windows(episode) }
   proof right_counts_are_limited(@numbering, @store, @shape)
   @store.close(episode, status)
   recount(edit @numbering, edit @weights, episode, @store, @shape)

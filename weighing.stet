@@ -9,11 +9,29 @@ pub BadWeight is Shown {
   fn text(self) -> Text { "a weight must be from 0 to {@limit}, but is {@weight}" }
 }
 
+// The ring's starting weight is above the limit that a new shape would give it.
+pub data StartingWeightTooLarge { weight: Int, limit: Int }
+
+pub StartingWeightTooLarge is Shown {
+  fn text(self) -> Text {
+    "the new shape limits weights to {@limit}, but the starting weight is {@weight}"
+  }
+}
+
 // The most that a window may weigh, which keeps the total within an Int.
 pub fn Ring.weight_limit(self) -> Int { @weights.limit }
 
 // The sum of the valid windows' weights.
 pub fn Ring.total_weight(self) -> Int { @weights.total(@numbering) }
+
+// The weight that a window takes as it becomes valid. It's 1 at first.
+pub fn Ring.starting_weight(self) -> Int { @weights.starting }
+
+// This leaves the windows that are already valid alone.
+pub fn Ring.set_starting_weight(edit self, weight: Int) fails BadWeight {
+  check_weight(weight, @weight_limit())
+  @weights.set_starting(weight)
+}
 
 // Returns none if the handle is evicted, is another ring's, or names no valid window under the
 // present shape.
@@ -43,6 +61,13 @@ fn rank_of(handle: Handle, extent: Extent?, shape: Shape) -> Int? {
   if handle.length == shape.length { rank_at(extent, shape, handle.start) } else { none }
 }
 
+// This comes before an episode may gain windows. It needs a row for them, unless they'll weigh 1.
+fn Ring.prepare_for_windows(edit self, episode: EpisodeId) {
+  if @weights.starting != 1 and @store.is_open(episode) {
+    @weights.ensure_row(episode.number, ranks_in(@extent(episode), @shape), @numbering)
+  }
+}
+
 // Works out the rows for a new shape.
 fn recut_rows<Step: Owned>(
   weights: Weights,
@@ -52,7 +77,7 @@ fn recut_rows<Step: Owned>(
 ) -> Map<Size, Row> {
   var rows = Map<Size, Row>()
   for number, _ in store.episodes {
-    if before.length == after.length and weights.has_row(number) {
+    if weights.starting != 1 or (before.length == after.length and weights.has_row(number)) {
       row = recut_row(weights, number, store.extent(store.id(number)), before, after)
       if row.ranks.count() > 0 { rows[number] = row }
     }
@@ -64,7 +89,11 @@ fn recut_rows<Step: Owned>(
 fn recut_row(weights: Weights, number: Size, extent: Extent?, before: Shape, after: Shape) -> Row {
   Row(ranks_in(extent, after), rank => {
     start = rank * after.stride - after.pad_before
-    if rank_at(extent, before, start) is some(was) { weights.get(number, was) } else { 1 }
+    if before.length == after.length and rank_at(extent, before, start) is some(was) {
+      weights.get(number, was)
+    } else {
+      weights.starting
+    }
   })
 }
 

@@ -9,13 +9,27 @@ import ./tally { Tally }
 // here, and the numbering's own counts serve as the episodes' totals.
 pub type Weights {
   pub readonly limit: Int,
+  pub readonly starting: Int,
   rows: Map<Size, Row>,
   peak_size: Size,  // The most rows that there have been since the map last gave memory back.
   totals: Tally?,   // Each episode's total weight, in the numbering's order.
+} where 0 <= starting <= limit
+
+pub fn Weights.new(
+  limit: Int,
+  starting: Int,
+  take rows: Map<Size, Row>,
+  numbering: Numbering,
+) -> Weights {
+  require 0 <= starting <= limit
+
+  Weights { limit, starting, totals: totals_of(rows, numbering), peak_size: rows.size, rows }
 }
 
-pub fn Weights.new(limit: Int, take rows: Map<Size, Row>, numbering: Numbering) -> Weights {
-  Weights { limit, totals: totals_of(rows, numbering), peak_size: rows.size, rows }
+pub fn Weights.set_starting(edit self, weight: Int) {
+  require 0 <= weight <= @limit
+
+  @starting = weight
 }
 
 pub fn Weights.total(self, numbering: Numbering) -> Int { @totals?.total else numbering.total() }
@@ -54,7 +68,7 @@ pub fn Weights.set(
 }
 
 // Gives an episode a row if it has none, which changes no weight.
-fn Weights.ensure_row(edit self, episode: Size, ranks: Ranks, numbering: Numbering) {
+pub fn Weights.ensure_row(edit self, episode: Size, ranks: Ranks, numbering: Numbering) {
   if @rows.has(episode) { return }
   @rows[episode] = Row(ranks, _ => 1)
   @peak_size = max(@peak_size, @rows.size)
@@ -72,12 +86,13 @@ pub fn Weights.follow_renumbering(edit self, numbering: Numbering) {
 }
 
 // Catches up with a numbering that has recounted an episode, whose windows now have these `ranks`.
+// Its new windows take the starting weight if it has a row.
 pub fn Weights.follow_recount(edit self, episode: Size, ranks: Ranks, numbering: Numbering) {
   if @totals is none { return }
   if ranks.count() == 0 {
     @remove_row(episode)
   } else if edit @rows.get(episode) is some(row) {
-    row.slide(ranks, 1)
+    row.slide(ranks, @starting)
   }
 
   retotal(edit @totals, episode, @rows, numbering)

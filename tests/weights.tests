@@ -1,6 +1,6 @@
 // Weights, as a user of the package sees them.
 
-import episodes { BadWeight, EpisodeId, Handle, Ring, Shape }
+import episodes { BadCapacity, BadWeight, EpisodeId, Handle, Ring, Shape, StartingWeightTooLarge }
 
 fn add_episode(edit ring: Ring<Int>, steps: [Int]) -> ignorable EpisodeId {
   episode = ring.open()
@@ -102,4 +102,74 @@ test "a duplicate begins with the same weights, and then has its own" {
   expect twin.weight(handle_at(ring, 1)) is none and twin.total_weight() == 7
   expect twin.set_weight(handle_at(twin, 1), 2)
   expect twin.total_weight() == 4 and ring.total_weight() == 7
+}
+
+test "a window takes the starting weight of the moment that it becomes valid" {
+  var ring = Ring<Int>.new(10, Shape(2, pad_after: 1))
+  a = ring.open()
+  b = ring.open()
+  for step in [1, 2] { ring.append(a, step) }
+  expect ring.starting_weight() == 1
+  ring.set_starting_weight(4)
+  for step in [7, 8] { ring.append(b, step) }
+  ring.append(a, 3)
+  ring.set_starting_weight(9)
+  ring.finish(a)
+  ring.abandon(b)
+  expect ring.total_weight() == 18
+  expect places(ring)
+    == [(0, 0)] + List.filled(4, (0, 1)) + List.filled(9, (0, 2)) + List.filled(4, (1, 0))
+}
+
+test "the starting weight can be the limit, and then a longer shape is refused" {
+  var ring = Ring<Int>.new(4, Shape(2))
+  most = (1 << 60) - 1
+  bad = each(-1, most + 1)
+  expect ring.weight_limit() == most
+  expect ring.set_starting_weight(bad) fails BadWeight { weight, limit }
+    and weight == bad
+    and limit == most
+  expect ring.starting_weight() == 1
+  ring.set_starting_weight(most)
+  add_episode(edit ring, [1, 2, 3, 4, 5])
+  expect ring.total_weight() == 3 * most
+  expect ring.set_shape(Shape(3)) fails StartingWeightTooLarge { weight, limit }
+    and weight == most
+    and limit == Int.max_value() / 12
+  expect ring.shape.length == 2 and ring.weight_limit() == most
+  expect weights(ring) == [most, most, most]
+  expect "{StartingWeightTooLarge { weight: 9, limit: 7 }}"
+    == "the new shape limits weights to 7, but the starting weight is 9"
+}
+
+test "a shape that's too long for the capacity fails for that, whatever the starting weight" {
+  var ring = Ring<Int>.new(200, Shape(1))
+  ring.set_starting_weight(each(0, ring.weight_limit()))
+  expect ring.set_shape(Shape(1 << 56)) fails BadCapacity { .. }
+}
+
+test "a ring whose total is exactly 2^63 - 1 can take more steps" {
+  var ring = Ring<Int>.new(each(1, 7), Shape(1))  // These leave no remainder.
+  ring.set_starting_weight(ring.weight_limit())
+  for steps in [20, 1, 1, 3, 20] {
+    add_episode(edit ring, List.filled(steps, 0))
+    expect ring.total_weight() == Int.max_value()
+    expect ring.locate_point(Int.max_value() - 1) == ring.locate(ring.window_count() - 1)
+  }
+}
+
+test "nearly 2^63 windows take no memory, so long as their weights don't change" {
+  length = 1 << 56
+  var ring = Ring<Int>.new(127, Shape(length, pad_before: length - 1, pad_after: length - 1))
+  ring.set_starting_weight(1)
+  for step in 0..300 {
+    episode = add_episode(edit ring, [step])
+    ring.finish(episode)
+  }
+
+  ring.set_shape(ring.shape)
+  last = handle_at(ring, 127 * length - 1)
+  expect ring.set_weight(last, 1)
+  expect ring.weight(last) == 1 and ring.duplicate().total_weight() == 127 * length
+  expect ring.locate_point(127 * length - 1) == last
 }
