@@ -10,6 +10,7 @@ must terminate
 
 part weighing, laws, proofs/totals
 
+import random
 import ./numbering { Numbering, finds_every_window, finds_in_order, is_rising }
 import ./row { Row }
 import ./shape as shapes { rank_at, ranks_in, starts_in }

@@ -1,6 +1,12 @@
-// The calls that weigh a ring's windows.
+// The calls that weigh a ring's windows, and draw them by weight.
 
 part of episodes
+
+// A window that was drawn, and what it weighed then.
+pub data Draw<Step: Owned> { window: Window<Step>, weight: Int }
+
+// The total and the count are the whole ring's, from the same moment as the draws.
+pub data Batch<Step: Owned> { draws: List<Draw<Step>>, total_weight: Int, window_count: Int }
 
 // The weight is negative, or above the ring's limit.
 pub data BadWeight { weight: Int, limit: Int }
@@ -55,6 +61,30 @@ pub fn Ring.locate_point(self, point: Int) -> Handle? {
   (number, offset) = @weights.find(point, @numbering)
   episode = @store.id(number)
   nth_handle(episode, @extent(episode), @shape, offset)
+}
+
+// Draws `count` windows independently, with replacement, in proportion to their weights. The same
+// seed, windows and weights give the same draws. There are none if the total weight is 0.
+pub fn Ring.draw_batch<Step: Owned + Copy>(
+  self,
+  count: Int,
+  seed: Int,
+  fill: Fill<Step> = :edge,
+) -> Batch<Step> {
+  total_weight = @total_weight()
+  var draws = List<Draw<Step>>(), rng = random.new(seed)
+  if total_weight > 0 {
+    for _ in 0..count { draws.push(@draw_at(rng.below(total_weight), fill)) }
+  }
+
+  Batch { draws, total_weight, window_count: @window_count() }
+}
+
+fn Ring.draw_at<Step: Owned + Copy>(self, point: Int, fill: Fill<Step>) -> Draw<Step> {
+  proved require 0 <= point < @total_weight()
+
+  handle = @locate_point(point) else never
+  Draw { window: @fetch(handle, fill) else never, weight: @weight(handle) else never }
 }
 
 fn rank_of(handle: Handle, extent: Extent?, shape: Shape) -> Int? {

@@ -1,11 +1,23 @@
 // Several tasks share one ring, as README.md describes.
 
-import episodes { NotOpen, Ring, Shape }
+import episodes { Handle, NotOpen, Ring, Shape }
 import tasks
 
 data Reading { episode: Int, position: Int }
 
-shared port Replay = Ring<Reading> { open, append, finish, window_count, window, is_evicted, fetch }
+shared port Replay = Ring<Reading> {
+  open,
+  append,
+  finish,
+  window_count,
+  window,
+  is_evicted,
+  fetch,
+  draw_batch,
+  weight,
+  set_weight,
+  total_weight,
+}
 
 const episode_length = 7
 
@@ -57,5 +69,48 @@ test "a learner reads sound windows while three producers write"
     with Replay = Ring<Reading>.new(12, Shape(3, pad_before: 2, pad_after: 2)) {
   simulate(() => {
     _ = tasks.all(() => produce(1ms), () => produce(2ms), () => produce(3ms), learn)
+  })
+}
+
+// No two windows are given the same weight, so one that passed to another window would show.
+fn learned_weight(handle: Handle) -> Int { 100 * handle.episode.number + handle.start + 10 }
+
+// Draws a batch, lets the other tasks run, and then sets the weights, some of them too late.
+fn learn_by_weight(first_seed: Int) {
+  var on_time = 0, late = 0
+  for seed in first_seed..first_seed + 20 {
+    batch = Replay.draw_batch(8, seed, :edge)
+
+    // A learner sometimes refills the ring itself, so it's late even if the producers have ended.
+    if seed % 10 == 0 { produce(1ms) } else { _ = tasks.sleep(3ms) }
+    for draw in batch.draws {
+      handle = draw.window.handle
+      expect draw.weight == 1 or draw.weight == learned_weight(handle)
+      was_set = Replay.set_weight(handle, learned_weight(handle))
+      expect was_set == not Replay.is_evicted(handle)
+      expect Replay.weight(handle) == if was_set { some(learned_weight(handle)) } else { none }
+      if was_set { on_time += 1 } else { late += 1 }
+    }
+
+    var total = 0
+    for index in 0..Replay.window_count() {
+      window = Replay.window(index, :edge) else panic("no other task has run")
+      total += Replay.weight(window.handle) else panic("a valid window has a weight")
+    }
+
+    expect Replay.total_weight() == total
+  }
+
+  expect on_time > 0 and late > 0
+}
+
+test "two learners draw batches and set weights while three producers write"
+    with Replay = Ring<Reading>.new(12, Shape(3, pad_before: 2, pad_after: 2)) {
+  simulate(() => {
+    _ = tasks.all(
+      () => tasks.all(() => produce(1ms), () => produce(2ms), () => produce(3ms)),
+      () => learn_by_weight(0),
+      () => learn_by_weight(100),
+    )
   })
 }

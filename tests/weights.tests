@@ -27,6 +27,10 @@ fn places(ring: Ring<Int>) -> List<(Int, Int)> {
   })
 }
 
+fn drawn_starts(ring: Ring<Int>, count: Int, seed: Int) -> List<Int> {
+  ring.draw_batch(count, seed).draws.map(draw => draw.window.handle.start)
+}
+
 fn set_weights(edit ring: Ring<Int>, by_index: [Int]) {
   for index, weight in by_index { expect ring.set_weight(handle_at(ring, index), weight) }
 }
@@ -98,6 +102,7 @@ test "a new shape keeps the weights of the windows that stay, and forgets the re
 test "a duplicate begins with the same weights, and then has its own" {
   ring = weighted_ring()
   var twin = ring.duplicate()
+  expect drawn_starts(twin, 20, seed: 1) == drawn_starts(ring, 20, seed: 1)
   expect not twin.set_weight(handle_at(ring, 1), 2)
   expect twin.weight(handle_at(ring, 1)) is none and twin.total_weight() == 7
   expect twin.set_weight(handle_at(twin, 1), 2)
@@ -172,4 +177,46 @@ test "nearly 2^63 windows take no memory, so long as their weights don't change"
   expect ring.set_weight(last, 1)
   expect ring.weight(last) == 1 and ring.duplicate().total_weight() == 127 * length
   expect ring.locate_point(127 * length - 1) == last
+}
+
+test "a batch has no window that's evicted or weighs 0" (seed: Int) {
+  var ring = weighted_ring()
+  add_episode(edit ring, [99])
+  batch = ring.draw_batch(3, seed, :constant(0))
+  expect batch.draws.size == 3 and batch.total_weight == 1 and batch.window_count == 2
+  for draw in batch.draws {
+    expect draw.window.steps == [30, 40, 0] and draw.window.mask == [true, true, false]
+    expect draw.weight == 1
+  }
+
+  expect ring.set_weight(batch.draws[0].window.handle, 0)
+  empty = ring.draw_batch(3, seed)
+  expect empty.draws.is_empty() and empty.total_weight == 0 and empty.window_count == 2
+}
+
+test "windows are drawn in proportion to their weights, however large those are" {
+  var ring = Ring<Int>.new(3, Shape(1))
+  add_episode(edit ring, [1, 2, 3])
+  unit = each(1, ring.weight_limit() / 3)
+  set_weights(edit ring, [unit, 0, 3 * unit])
+  starts = drawn_starts(ring, 40_000, seed: each(0, -1))
+  expect starts.size == 40_000 and not starts.has(1)
+  expect 9500 <= starts.count(start => start == 0) <= 10_500
+
+  // If the draws are independent, the first window is both of a pair one time in 16.
+  expect 1100 <= starts.chunks(2).filter(pair => pair == [0, 0]).size <= 1400
+}
+
+test "a batch is empty if its count is below 1" {
+  expect drawn_starts(weighted_ring(), each(0, -1, Int.min_value()), seed: 1) == []
+}
+
+test "draws depend on the seed, and not on how the weights came about" {
+  var plain = Ring<Int>.new(100, Shape(1))
+  for _ in 0..10 { add_episode(edit plain, List.filled(10, 0)) }
+  var restored = plain.duplicate()
+  set_weights(edit restored, [7])
+  set_weights(edit restored, [1])
+  expect drawn_starts(plain, 20, seed: 5) == drawn_starts(restored, 20, seed: 5)
+  expect drawn_starts(plain, 20, seed: 5) != drawn_starts(plain, 20, seed: 6)
 }
