@@ -6,7 +6,16 @@ data Settings { length: Int, stride: Int, pad_before: Int, pad_after: Int }
 
 // A step's value is its place in the order of arrival, so no two steps are alike.
 type Run { steps: List<Int> = [], is_open: Bool = true, is_finished: Bool = false }
-type Model { capacity: Int, settings: Settings, runs: List<Run> = [], appended: Int = 0 }
+
+// A window's cells tell it from any other, so they're the key to its weight.
+type Model {
+  capacity: Int,
+  settings: Settings,
+  runs: List<Run> = [],
+  appended: Int = 0,
+  starting_weight: Int = 1,
+  weights: Map<List<Int>, Int> = Map(),
+}
 
 const padding = -1
 
@@ -33,6 +42,11 @@ fn Model.windows(self) -> List<List<Int>> {
   }
 
   windows
+}
+
+// Forgets the weights of windows that are no longer valid, and gives new ones the starting weight.
+fn Model.reweigh(edit self) {
+  @weights = Map.of(@windows(), cells => (cells, @weights.get(cells) else @starting_weight))
 }
 
 // A ring and a model that are given the same calls. `seen` has each window that this ring gave.
@@ -66,17 +80,31 @@ fn Pair.append(edit self, run: Int) {
   @ring.append(@ids[run], @model.appended)
   @model.runs[run].steps.push(@model.appended)
   @model.appended += 1
+  @model.reweigh()
 }
 
 fn Pair.close(edit self, run: Int, is_finished: Bool) {
   if is_finished { @ring.finish(@ids[run]) } else { @ring.abandon(@ids[run]) }
   @model.runs[run].is_open = false
   @model.runs[run].is_finished = is_finished
+  @model.reweigh()
 }
 
 fn Pair.reshape(edit self, settings: Settings) {
   @ring.set_shape(shape_of(settings))
   @model.settings = settings
+  @model.reweigh()
+}
+
+fn Pair.set_starting_weight(edit self, weight: Int) {
+  @ring.set_starting_weight(weight)
+  @model.starting_weight = weight
+}
+
+fn Pair.set_weight(edit self, window: Window<Int>, weight: Int) {
+  is_valid = @model.weights.has(window.steps)
+  expect @ring.set_weight(window.handle, weight) == is_valid
+  if is_valid { @model.weights[window.steps] = weight }
 }
 
 // Goes on with a duplicate in place of the ring. The model can't tell the difference.
@@ -106,7 +134,19 @@ fn Pair.compare(edit self) {
     is_evicted = window.steps.any(cell => @model.is_evicted(cell))
     expect @ring.is_evicted(handle) == is_evicted
     expect @ring.fetch(handle, :constant(padding)) == if is_evicted { none } else { some(window) }
+    expect @ring.weight(handle) == @model.weights.get(window.steps)
   }
+
+  var point = 0
+  for index, cells in expected {
+    for _ in 0..@model.weights[cells] {
+      expect @ring.locate_point(point) == @ring.locate(index)
+      point += 1
+    }
+  }
+
+  expect @ring.total_weight() == point and @ring.locate_point(point) is none
+  expect @ring.starting_weight() == @model.starting_weight
 }
 
 fn with_edges_repeated(cells: [Int]) -> List<Int> {
@@ -122,6 +162,7 @@ fn with_edges_repeated(cells: [Int]) -> List<Int> {
 
 type Small = Int where 1 <= it <= 5
 type Capacity = Int where 1 <= it <= 16
+type Weight = Int where 0 <= it <= 4
 type Producer = Int where 0 <= it < 3
 
 // Every draw gives valid settings, and every small setting has a draw.
@@ -136,13 +177,18 @@ fn Draw.settings(self) -> Settings {
   }
 }
 
-// A producer opens a new episode whenever it closes one. `append_to_any` may pick a closed one.
+// A producer opens a new episode whenever it closes one. `append_to_any` may pick a closed one, and
+// `weigh_any` a window that's no longer valid. `recut` is a new shape of the same length.
 type Action =
   | append(Producer, Small)
   | append_to_any(u8)
   | close(Producer, Bool)
   | reshape(Draw)
+  | recut(Draw)
   | duplicate
+  | weigh(u8, Weight)
+  | weigh_any(u8, Weight)
+  | start_at(Weight)
 
 fn play(capacity: Int, settings: Settings, actions: [Action]) {
   var pair = Pair(capacity, settings)
@@ -152,7 +198,19 @@ fn play(capacity: Int, settings: Settings, actions: [Action]) {
       :append(producer, count) => for _ in 0..count { pair.append(runs[producer]) }
       :append_to_any(pick) => pair.append(Int(pick) % pair.ids.size)
       :reshape(draw) => pair.reshape(draw.settings())
+      :recut(draw) => {
+        length = Small(pair.model.settings.length)
+        pair.reshape(Draw { ..draw, length }.settings())
+      }
       :duplicate => pair.duplicate()
+      :weigh(pick, weight) => if pair.ring.window_count() > 0 {
+        window = pair.ring.window(Int(pick) % pair.ring.window_count(), :constant(padding))
+        pair.set_weight(window else panic("the index is in range"), weight)
+      }
+      :weigh_any(pick, weight) => if not pair.seen.is_empty() {
+        pair.set_weight(pair.seen.value_at(Int(pick) % pair.seen.size), weight)
+      }
+      :start_at(weight) => pair.set_starting_weight(weight)
       :close(producer, is_finished) => {
         pair.close(runs[producer], is_finished)
         runs[producer] = pair.open()
@@ -168,12 +226,15 @@ test "it agrees with the model" (capacity: Capacity, draw: Draw, actions: List<A
 }
 
 test "it agrees through a long run, in which one slow episode outlives many others" {
+  is_weighted = each(false, true)
   var actions = List<Action>()
   for turn in 0..300 {
     producer = 1 + turn % 2
     actions.push(:append(producer, 1 + turn % 5))
     if turn % 3 == 0 { actions.push(:close(producer, turn % 7 != 0)) }
     if turn % 23 == 0 { actions.push(:append(0, 5)) }
+    if is_weighted and turn % 4 == 0 { actions.push(:weigh(u8(turn % 251), turn % 5)) }
+    if is_weighted and turn % 31 == 0 { actions.push(:start_at(turn % 3)) }
   }
 
   play(
