@@ -36,3 +36,14 @@ expect_steady "Finished episodes of one step" 30000 \
   'ring.append(episode, 0); ring.finish(episode)'
 expect_steady "Episodes abandoned with no steps" 1000 \
   'ring.abandon(episode)'
+expect_steady "Weighted episodes that fill the ring and then keep a window in it" 5 \
+  'slow.push(episode); ring.set_starting_weight(2)
+    for step in 0..10_000 {
+      ring.append(episode, step)
+      if step % 3000 == 0 { for other in slow { ring.append(other, step) } }
+    }'
+expect_steady "One weighted episode that never ends" 5 \
+  'slow.push(episode); ring.set_starting_weight(2)
+    for step in 0..10_000 { ring.append(slow[0], step) }'
+expect_steady "Weighted episodes of one window" 15000 \
+  'ring.set_starting_weight(2); ring.append(episode, 0); ring.append(episode, 1); ring.finish(episode)'

@@ -1,6 +1,6 @@
 // Several tasks share one ring, as README.md describes.
 
-import episodes { Handle, NotOpen, Ring, Shape }
+import episodes { BadWeight, Handle, NotOpen, Ring, Shape }
 import tasks
 
 data Reading { episode: Int, position: Int }
@@ -86,6 +86,7 @@ fn learn_by_weight(first_seed: Int) {
     for draw in batch.draws {
       handle = draw.window.handle
       expect draw.weight == 1 or draw.weight == learned_weight(handle)
+      expect Replay.set_weight(handle, -1) fails BadWeight { weight: -1, .. }
       was_set = Replay.set_weight(handle, learned_weight(handle))
       expect was_set == not Replay.is_evicted(handle)
       expect Replay.weight(handle) == if was_set { some(learned_weight(handle)) } else { none }

@@ -84,3 +84,53 @@ fn draining_work_per_step(steps: Int) -> Int {
 test "evicting a step takes no more work from a long episode" {
   expect draining_work_per_step(large) < 2 * draining_work_per_step(small)
 }
+
+// A full ring whose weights have never been changed.
+fn ring_of_steps(steps: Int, is_one_episode: Bool) -> Ring<Int> {
+  if not is_one_episode { return ring_of_episodes(steps) }
+  var ring = empty_ring(steps)
+  add_episode(edit ring, steps)
+  ring
+}
+
+// This includes the first change of a weight, which has the most to do.
+fn weighing_work(steps: Int, is_one_episode: Bool) -> Int {
+  var ring = ring_of_steps(steps, is_one_episode)
+  mean_work(steps, turn => {
+    handle = ring.locate_point(turn * 7919 % ring.total_weight()) else panic("it's below the total")
+    weight = ring.weight(handle) else panic("the window is valid")
+    expect ring.set_weight(handle, weight + 1)
+  })
+}
+
+test "finding a point, and reading and setting a weight, take logarithmic work" {
+  is_one_episode = each(true, false)
+  expect weighing_work(large, is_one_episode) < 2 * weighing_work(small, is_one_episode)
+}
+
+fn weighted_turnover_work(steps: Int, episode_length: Int) -> Int {
+  var ring = empty_ring(steps)
+  ring.set_starting_weight(2)
+  mean_work(3 * steps / episode_length, _ => add_episode(edit ring, episode_length))
+    / episode_length
+}
+
+test "a weighted ring takes logarithmic work for each step, in tiny episodes or a huge one" {
+  expect weighted_turnover_work(large, 1) < 2 * weighted_turnover_work(small, 1)
+  expect weighted_turnover_work(large, 3 * large) < 2 * weighted_turnover_work(small, 3 * small)
+}
+
+// Empty episodes are soon dropped from the numbering, which mustn't touch the long one's weights.
+fn reopening_work(steps: Int) -> Int {
+  var ring = empty_ring(steps)
+  ring.set_starting_weight(2)
+  add_episode(edit ring, steps)
+  mean_work(100, turn => {
+    ring.set_starting_weight(turn % 3)
+    add_episode(edit ring, 0)
+  })
+}
+
+test "a long weighted episode adds no work to opening others, or to a new starting weight" {
+  expect reopening_work(large) < 2 * reopening_work(small)
+}
