@@ -137,7 +137,7 @@ pub fn Ring.set_shape(edit self, shape: Shape) fails BadCapacity | StartingWeigh
   if starting > limit { fail StartingWeightTooLarge { weight: starting, limit } }
 
   @numbering = renumbered(@numbering, @store, shape)
-  rows = recut_rows(@weights, @store, @shape, shape)
+  rows = recut_rows(@weights, @store, @shape, shape, proof_only(limit))
   @weights = Weights(limit, starting, rows, @numbering)
   @shape = shape
 }

@@ -104,11 +104,12 @@ fn recut_rows<Step: Owned>(
   store: Store<Step>,
   before: Shape,
   after: Shape,
+  limit: ProofOnly<Int>,
 ) -> Map<Size, Row> {
   var rows = Map<Size, Row>()
   for number, _ in store.episodes {
     if weights.starting != 1 or (before.length == after.length and weights.has_row(number)) {
-      row = recut_row(weights, number, store.extent(store.id(number)), before, after)
+      row = recut_row(weights, number, store.extent(store.id(number)), before, after, limit)
       if row.ranks.count() > 0 { rows[number] = row }
     }
   }
@@ -116,8 +117,15 @@ fn recut_rows<Step: Owned>(
   rows
 }
 
-fn recut_row(weights: Weights, number: Size, extent: Extent?, before: Shape, after: Shape) -> Row {
-  Row(ranks_in(extent, after), rank => {
+fn recut_row(
+  weights: Weights,
+  number: Size,
+  extent: Extent?,
+  before: Shape,
+  after: Shape,
+  limit: ProofOnly<Int>,
+) -> Row {
+  Row(ranks_in(extent, after), limit, rank => {
     start = rank * after.stride - after.pad_before
     if before.length == after.length and rank_at(extent, before, start) is some(was) {
       weights.get(number, was)

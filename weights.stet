@@ -70,7 +70,7 @@ pub fn Weights.set(
 // Gives an episode a row if it has none, which changes no weight.
 pub fn Weights.ensure_row(edit self, episode: Size, ranks: Ranks, numbering: Numbering) {
   if @rows.has(episode) { return }
-  @rows[episode] = Row(ranks, _ => 1)
+  @rows[episode] = Row(ranks, proof_only(@limit), _ => 1)
   @peak_size = max(@peak_size, @rows.size)
   if @totals is none { @totals = totals_of(@rows, numbering) }
 }
