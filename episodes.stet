@@ -183,8 +183,9 @@ pub fn Ring.open(edit self) -> EpisodeId {
   }
 
   episode = @store.open()
+  spec before = @numbering
   @numbering.push(episode.number, 0)
-  @weights.follow_open()
+  @weights.follow_open(proof_only(before), proof_only(@numbering))
   episode
 }
 

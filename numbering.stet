@@ -49,6 +49,10 @@ pub fn Numbering.set(edit self, episode: Size, count: Int) {
 
 // Where an episode is in `episodes`.
 pub fn Numbering.place_of(self, episode: Size) -> Size {
+  claim every at, listed in @episodes {
+    if listed == episode { result == at }
+  }
+
   @episodes.partition_point(listed => listed < episode)
 }
 

@@ -108,7 +108,7 @@ fn recut_rows<Step: Owned>(
 ) -> Map<Size, Row> {
   var rows = Map<Size, Row>()
   for number, _ in store.episodes {
-    if weights.starting != 1 or (before.length == after.length and weights.has_row(number)) {
+    if weights.starting != 1 or (before.length == after.length and weights.rows.has(number)) {
       row = recut_row(weights, number, store.extent(store.id(number)), before, after, limit)
       if row.ranks.count() > 0 { rows[number] = row }
     }

@@ -1,19 +1,25 @@
 // The weights of a ring's windows, by episode number and rank. They follow the ring's Numbering.
 
+part proofs/weight_totals
+
 import ./numbering { Numbering }
-import ./row { Row }
+import ./row { Row, can_weigh }
 import ./shape { Ranks }
-import ./tally { Tally }
+import ./tally { Tally, prefix, prefix_grows, sum_fits }
 
 // An episode with no row has windows that all weigh 1. So until a weight changes, nothing is stored
 // here, and the numbering's own counts serve as the episodes' totals.
 pub type Weights {
   pub readonly limit: Int,
   pub readonly starting: Int,
-  rows: Map<Size, Row>,
+  pub readonly rows: Map<Size, Row>,
   peak_size: Size,  // The most rows that there have been since the map last gave memory back.
   totals: Tally?,   // Each episode's total weight, in the numbering's order.
 } where 0 <= starting <= limit
+  claim have_limit(@rows, @limit)
+  claim @totals is not none or @rows.is_empty()
+  claim every pub method { @limit == old @limit }
+  claim every pub method except [set_starting] { @starting == old @starting }
 
 pub fn Weights.new(
   limit: Int,
@@ -22,7 +28,11 @@ pub fn Weights.new(
   numbering: Numbering,
 ) -> Weights {
   require 0 <= starting <= limit
+  proved require have_limit(rows, limit) and rows_fit(rows, limit, numbering)
+  claim result.follows(numbering) and result.limit == limit and result.starting == starting
+  claim identical(result.rows, old rows)
 
+  proof totals_fit(rows, limit, numbering)
   Weights { limit, starting, totals: totals_of(rows, numbering), peak_size: rows.size, rows }
 }
 
@@ -34,14 +44,18 @@ pub fn Weights.set_starting(edit self, weight: Int) {
 
 pub fn Weights.total(self, numbering: Numbering) -> Int { @totals?.total else numbering.total() }
 
-pub fn Weights.has_row(self, episode: Size) -> Bool { @rows.has(episode) }
-
 // The weight of a valid window.
 pub fn Weights.get(self, episode: Size, rank: Int) -> Int { @rows.get(episode)?.get(rank) else 1 }
 
 // Returns the episode that has this point, and how many of its windows come before the point's.
 pub fn Weights.find(self, point: Int, numbering: Numbering) -> (Size, Int) {
   require 0 <= point < @total(numbering)
+  proved require @follows(numbering)
+  claim any at, listed in numbering.episodes {
+    listed == result.0 and 0 <= result.1 < numbering.counts()[at]
+  }
+
+  claim if @rows.get(result.0) is some(row) { @get(result.0, row.ranks.first + result.1) > 0 }
 
   totals = @totals else return numbering.find(point)
   (at, within) = totals.find(point)
@@ -60,45 +74,96 @@ pub fn Weights.set(
   numbering: Numbering,
 ) {
   require ranks.has(rank), 0 <= weight <= @limit
+  proved require @follows(numbering) and @has_windows(episode, ranks, numbering)
+  claim @follows(numbering) and @has_changed_only(old self, episode, ranks)
+  claim every other: Int {
+    @get(episode, other) == if other == rank { weight } else { (old self).get(episode, other) }
+  }
 
   if weight == @get(episode, rank) { return }
   @ensure_row(episode, ranks, numbering)
   @rows[episode].set(rank, weight)
-  retotal(edit @totals, episode, @rows, numbering)
+  @retotal(episode, numbering)
 }
 
 // Gives an episode a row if it has none, which changes no weight.
 pub fn Weights.ensure_row(edit self, episode: Size, ranks: Ranks, numbering: Numbering) {
+  proved require @follows(numbering) and @has_windows(episode, ranks, numbering)
+  claim @follows(numbering) and @has_changed_only(old self, episode, ranks) and @rows.has(episode)
+  claim every rank: Int { @get(episode, rank) == (old self).get(episode, rank) }
+
   if @rows.has(episode) { return }
+  proof each_count_can_be_weighed(numbering, @limit)
   @rows[episode] = Row(ranks, proof_only(@limit), _ => 1)
   @peak_size = max(@peak_size, @rows.size)
+  proof totals_fit(@rows, @limit, numbering)
   if @totals is none { @totals = totals_of(@rows, numbering) }
 }
 
 // Catches up with a numbering that has one more episode, with no windows.
-pub fn Weights.follow_open(edit self) {
+pub fn Weights.follow_open(edit self, before: ProofOnly<Numbering>, after: ProofOnly<Numbering>) {
+  proved require @follows(before) and after.counts() == before.counts() + [0]
+  proved require after.episodes.last() is some(opened)
+    and after.episodes == before.episodes + [opened]
+    and not @rows.has(opened)
+  claim @follows(after) and identical(@rows, old @rows)
+
+  proof zero_adds_nothing(before.counts())
+  proof if @totals is some(totals) { zero_adds_nothing(totals.counts) }
   if edit @totals is some(totals) { totals.push(0) }
 }
 
 // Catches up with a numbering that has dropped its forgotten episodes.
 pub fn Weights.follow_renumbering(edit self, numbering: Numbering) {
+  proved require rows_fit(@rows, @limit, numbering)
+  claim @follows(numbering) and identical(@rows, old @rows)
+
+  proof totals_fit(@rows, @limit, numbering)
   @totals = totals_of(@rows, numbering)
 }
 
 // Catches up with a numbering that has recounted an episode, whose windows now have these `ranks`.
 // Its new windows take the starting weight if it has a row.
 pub fn Weights.follow_recount(edit self, episode: Size, ranks: Ranks, numbering: Numbering) {
+  proved require @follows_except(episode, numbering) and is_counted(episode, ranks, numbering)
+  claim @follows(numbering) and @has_changed_only(old self, episode, ranks)
+  claim @rows.has(episode) == ((old @rows).has(episode) and ranks.count() > 0)
+  claim every rank in ranks.first..ranks.end {
+    @get(episode, rank)
+      == if (old @rows).get(episode) is some(row) { row.get(rank) else @starting } else { 1 }
+  }
+
   if @totals is none { return }
+  proof each_count_can_be_weighed(numbering, @limit)
   if ranks.count() == 0 {
     @remove_row(episode)
   } else if edit @rows.get(episode) is some(row) {
     row.slide(ranks, @starting)
   }
 
-  retotal(edit @totals, episode, @rows, numbering)
+  @retotal(episode, numbering)
+}
+
+fn Weights.retotal(edit self, episode: Size, numbering: Numbering) {
+  proved require @follows_except(episode, numbering) and rows_fit(@rows, @limit, numbering)
+  proved require numbering.episodes.has(episode)
+  claim @follows(numbering) and identical(@rows, old @rows)
+
+  if edit @totals is some(totals) {
+    at = numbering.place_of(episode)
+    total = total_at(at, @rows, numbering)
+    proof totals_fit(@rows, @limit, numbering)
+    prove totals.counts.with_item_at(at, total) == true_totals(@rows, numbering)
+    totals.set(at, total)
+  }
 }
 
 fn Weights.remove_row(edit self, episode: Size) {
+  claim not @rows.has(episode)
+  claim every other: Size {
+    other == episode or identical(@rows.get(other), (old @rows).get(other))
+  }
+
   if @rows.swap_remove(episode) is none { return }
   if @rows.size < @peak_size / 4 {
     @rows.shrink_to_fit()
@@ -107,20 +172,82 @@ fn Weights.remove_row(edit self, episode: Size) {
 }
 
 fn totals_of(rows: Map<Size, Row>, numbering: Numbering) -> Tally? {
-  if rows.is_empty() { return none }
-  var totals = Tally()
-  for at in 0..numbering.episodes.size { totals.push(total_at(at, rows, numbering)) }
-  totals
-}
+  proved require sum_fits(true_totals(rows, numbering))
+  claim if result is some(tally) {
+    tally.counts == true_totals(rows, numbering)
+  } else {
+    rows.is_empty()
+  }
 
-fn retotal(edit totals: Tally?, episode: Size, rows: Map<Size, Row>, numbering: Numbering) {
-  at = numbering.place_of(episode)
-  if edit totals is some(tally) { tally.set(at, total_at(at, rows, numbering)) }
+  if rows.is_empty() { return none }
+  spec all = true_totals(rows, numbering)
+  var totals = Tally()
+  for at in 0..numbering.episodes.size {
+    invariant totals.counts == all[..at]
+
+    proof first_part_fits(all, at + 1)
+    total = total_at(at, rows, numbering)
+    prove totals.counts + [total] == all[..at + 1]
+    totals.push(total)
+  }
+
+  totals
 }
 
 // The total weight of `numbering.episodes[at]`.
 fn total_at(at: Int, rows: Map<Size, Row>, numbering: Numbering) -> Int {
   require 0 <= at < numbering.episodes.size
+  claim result >= 0
 
   rows.get(numbering.episodes[at])?.total() else numbering.count_at(at)
+}
+
+// The rows and the totals are up to date with this numbering.
+pub spec fn Weights.follows(self, numbering: Numbering) -> Bool { @follows_except(-1, numbering) }
+
+pub spec fn Weights.follows_except(self, stale: Int, numbering: Numbering) -> Bool {
+  can_weigh(numbering.total(), @limit)
+    and if @totals is some(totals) {
+      totals.counts.size == numbering.episodes.size and every at, listed in numbering.episodes {
+        listed == stale
+          or (row_fits(at, @rows, numbering)
+            and totals.counts[at] == total_at(at, @rows, numbering))
+      }
+    }
+}
+
+// Each row has as many weights as its episode has windows, and all of them can be added up.
+pub spec fn rows_fit(rows: Map<Size, Row>, limit: Int, numbering: Numbering) -> Bool {
+  can_weigh(numbering.total(), limit)
+    and every at, _ in numbering.episodes { row_fits(at, rows, numbering) }
+}
+
+spec fn row_fits(at: Int, rows: Map<Size, Row>, numbering: Numbering) -> Bool {
+  require 0 <= at < numbering.episodes.size
+
+  if rows.get(numbering.episodes[at]) is some(row) { row.ranks.count() == numbering.counts()[at] }
+}
+
+pub spec fn have_limit(rows: Map<Size, Row>, limit: Int) -> Bool {
+  every episode: Size {
+    if rows.get(episode) is some(row) { row.limit == limit }
+  }
+}
+
+pub spec fn is_counted(episode: Size, ranks: Ranks, numbering: Numbering) -> Bool {
+  numbering.episodes.has(episode) and every at, listed in numbering.episodes {
+    if listed == episode { numbering.counts()[at] == ranks.count() }
+  }
+}
+
+pub spec fn Weights.has_windows(self, episode: Size, ranks: Ranks, numbering: Numbering) -> Bool {
+  is_counted(episode, ranks, numbering)
+    and if @rows.get(episode) is some(row) { row.ranks == ranks }
+}
+
+// No other episode's row has changed, and if this one has a row, it has these ranks.
+pub spec fn Weights.has_changed_only(self, before: Weights, episode: Size, ranks: Ranks) -> Bool {
+  (if @rows.get(episode) is some(row) { row.ranks == ranks }) and every other: Size {
+    other == episode or identical(@rows.get(other), before.rows.get(other))
+  }
 }
