@@ -12,11 +12,11 @@ part weighing, laws, proofs/totals
 
 import random
 import ./numbering { Numbering, finds_every_window, finds_in_order, is_rising }
-import ./row { Row }
-import ./shape as shapes { rank_at, ranks_in, starts_in }
+import ./row { Row, can_weigh }
+import ./shape as shapes { Ranks, rank_at, ranks_in, start_at, starts_in }
 import ./store as stores { Episode, Store }
 import ./tally { prefix, sum_fits }
-import ./weights { Weights }
+import ./weights { Weights, have_limit, rows_fit }
 
 pub type Shape = shapes.Shape
 pub type BadShape = shapes.BadShape
@@ -41,6 +41,9 @@ pub unique type Ring<Step: Owned> {
     @store.extent(episode) is none or @numbering.episodes.has(episode.number)
   }
   claim has_right_counts(@numbering, @store, @shape)
+  // Nor are the weights.
+  claim @weights.limit == limit_for(@store.capacity, @shape)
+  claim @weights.follows(@numbering) and has_right_ranks(@weights.rows, @store, @shape)
   // A step is never replaced, and an evicted one never comes back.
   claim every pub method { @store.follows(old @store) }
   // A closed episode is never reopened or extended.
@@ -137,7 +140,8 @@ pub fn Ring.set_shape(edit self, shape: Shape) fails BadCapacity | StartingWeigh
   if starting > limit { fail StartingWeightTooLarge { weight: starting, limit } }
 
   @numbering = renumbered(@numbering, @store, shape)
-  rows = recut_rows(@weights, @store, @shape, shape, proof_only(limit))
+  proof numbering_can_be_weighed(@numbering, @store, shape)
+  rows = recut_rows(@weights, @store, @shape, shape)
   @weights = Weights(limit, starting, rows, @numbering)
   @shape = shape
 }
@@ -179,6 +183,7 @@ pub fn Ring.open(edit self) -> EpisodeId {
   // Forgotten episodes are dropped once they outnumber the rest, which spreads the cost thinly.
   if @numbering.episodes.size > 2 * @store.episodes.size {
     @numbering = renumbered(@numbering, @store, @shape)
+    proof numbering_can_be_weighed(@numbering, @store, @shape)
     @weights.follow_renumbering(@numbering)
   }
 
@@ -379,10 +384,13 @@ fn recount<Step: Owned>(
 ) {
   proved require store.owns(episode) and numbering.episodes.has(episode.number)
   proved require can_number(store, shape) and others_are_limited(numbering, episode, store, shape)
+  proved require weights.follows(numbering) and weights.limit == limit_for(store.capacity, shape)
 
   proof recount_fits(numbering, episode, store, shape)
   ranks = ranks_in(store.extent(episode), shape)
   numbering.set(episode.number, ranks.count())
+  proof count_is_limited(episode.number, store, shape)
+  proof total_can_be_weighed(numbering, store, shape)
   weights.follow_recount(episode.number, ranks, numbering)
 }
 

@@ -100,6 +100,11 @@ pub fn rank_at(extent: Extent?, shape: Shape, start: Int) -> Int? {
   if distance % shape.stride == 0 and ranks_in(extent, shape).has(rank) { rank } else { none }
 }
 
+// Returns the start of the valid window that has this rank, or none if there isn't one.
+pub fn start_at(extent: Extent?, shape: Shape, rank: Int) -> Int? {
+  if ranks_in(extent, shape).has(rank) { rank * shape.stride - shape.pad_before } else { none }
+}
+
 // The number of windows that eviction has ruled out.
 fn first_rank(extent: Extent, shape: Shape) -> Int {
   if extent.first == 0 { 0 } else { (extent.first + shape.pad_before).ceil_div(shape.stride) }

@@ -133,6 +133,12 @@ pub fn Store.append(edit self, id: EpisodeId, take step: Step) -> EpisodeId? fai
     }
   }
 
+  claim every other: EpisodeId {
+    if succeeds and (old self).extent(other) is some(was) and @extent(other) is some(now) {
+      now.first >= was.first and now.end == was.end + Int(other == id)
+    }
+  }
+
   if not @is_open(id) { fail NotOpen { episode: id } }
   victim = if @arrivals.size == @capacity { @arrivals.pop_front() } else { none }
   if victim is some(oldest) { evict_step(edit @episodes, oldest) }

@@ -104,12 +104,21 @@ fn recut_rows<Step: Owned>(
   store: Store<Step>,
   before: Shape,
   after: Shape,
-  limit: ProofOnly<Int>,
 ) -> Map<Size, Row> {
+  proved require can_number(store, before) and weights.limit == limit_for(store.capacity, before)
+  proved require can_number(store, after) and weights.starting <= limit_for(store.capacity, after)
+  claim have_limit(result, limit_for(store.capacity, after))
+    and has_right_ranks(result, store, after)
+
+  spec limit = limit_for(store.capacity, after)
   var rows = Map<Size, Row>()
   for number, _ in store.episodes {
+    invariant have_limit(rows, limit) and has_right_ranks(rows, store, after)
+
     if weights.starting != 1 or (before.length == after.length and weights.rows.has(number)) {
-      row = recut_row(weights, number, store.extent(store.id(number)), before, after, limit)
+      extent = store.extent(store.id(number))
+      proof episode_can_be_weighed(number, store, after)
+      row = recut_row(weights, number, extent, before, after, proof_only(limit))
       if row.ranks.count() > 0 { rows[number] = row }
     }
   }
@@ -125,9 +134,15 @@ fn recut_row(
   after: Shape,
   limit: ProofOnly<Int>,
 ) -> Row {
+  proved require can_weigh(ranks_in(extent, after).count(), limit)
+  proved require weights.starting <= limit
+    and if before.length == after.length { weights.limit == limit }
+  claim result.ranks == ranks_in(extent, after) and result.limit == limit
+
   Row(ranks_in(extent, after), limit, rank => {
-    start = rank * after.stride - after.pad_before
-    if before.length == after.length and rank_at(extent, before, start) is some(was) {
+    if before.length == after.length
+        and start_at(extent, after, rank) is some(start)
+        and rank_at(extent, before, start) is some(was) {
       weights.get(number, was)
     } else {
       weights.starting
@@ -135,8 +150,26 @@ fn recut_row(
   })
 }
 
+spec fn ranks_of<Step: Owned>(number: Size, store: Store<Step>, shape: Shape) -> Ranks {
+  ranks_in(store.extent(store.id(number)), shape)
+}
+
+// Each row is a stored episode's, and covers just its valid windows.
+spec fn has_right_ranks<Step: Owned>(
+  rows: Map<Size, Row>,
+  store: Store<Step>,
+  shape: Shape,
+) -> Bool {
+  every number: Size {
+    if rows.get(number) is some(row) {
+      store.extent(store.id(number)) is not none and row.ranks == ranks_of(number, store, shape)
+    }
+  }
+}
+
 fn limit_for(capacity: Int, shape: Shape) -> Int {
-  require capacity >= 1
+  proved require 1 <= capacity * shape.length <= Int.max_value()
+  claim result >= 1
 
   Int.max_value() / (capacity * shape.length)
 }

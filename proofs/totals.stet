@@ -70,7 +70,7 @@ proof fn limited_sum_fits<Step: Owned>(
 ) {
   require can_number(store, shape), is_rising(numbers), numbers.size == counts.size
   require every at, number in numbers { counts[at] <= most_windows(number, store, shape) }
-  claim sum_fits(counts)
+  claim sum_fits(counts) and prefix(counts, counts.size) <= store.capacity * shape.length
 
   prefix_is_limited(numbers, counts, counts.size, Int.max_value(), store, shape)
 }
@@ -107,4 +107,43 @@ proof fn next_count_fits<Step: Owned>(
 
   count_is_limited(next, store, shape)
   limited_sum_fits(numbering.episodes + [next], counts, store, shape)
+}
+
+proof fn windows_can_be_weighed(windows: Int, capacity: Int, shape: Shape) {
+  require capacity >= 1, windows <= capacity * shape.length <= Int.max_value()
+  claim can_weigh(windows, limit_for(capacity, shape))
+}
+
+proof fn episode_can_be_weighed<Step: Owned>(number: Size, store: Store<Step>, shape: Shape) {
+  require can_number(store, shape)
+
+  spec count = ranks_of(number, store, shape).count()
+  claim can_weigh(count, limit_for(store.capacity, shape))
+
+  count_is_limited(number, store, shape)
+  windows_can_be_weighed(count, store.capacity, shape)
+}
+
+proof fn total_can_be_weighed<Step: Owned>(numbering: Numbering, store: Store<Step>, shape: Shape) {
+  require can_number(store, shape)
+  require every at, number in numbering.episodes {
+    numbering.counts()[at] <= most_windows(number, store, shape)
+  }
+
+  claim can_weigh(numbering.total(), limit_for(store.capacity, shape))
+
+  limited_sum_fits(numbering.episodes, numbering.counts(), store, shape)
+  windows_can_be_weighed(numbering.total(), store.capacity, shape)
+}
+
+proof fn numbering_can_be_weighed<Step: Owned>(
+  numbering: Numbering,
+  store: Store<Step>,
+  shape: Shape,
+) {
+  require can_number(store, shape), has_right_counts(numbering, store, shape)
+  claim can_weigh(numbering.total(), limit_for(store.capacity, shape))
+
+  right_counts_are_limited(numbering, store, shape)
+  total_can_be_weighed(numbering, store, shape)
 }
