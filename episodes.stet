@@ -8,7 +8,7 @@ pub module
 must only panic explicitly
 must terminate
 
-part weighing, laws, proofs/totals
+part weighing, laws, proofs/totals, proofs/carrying
 
 import random
 import ./numbering { Numbering, finds_every_window, finds_in_order, is_rising }
@@ -48,11 +48,16 @@ pub unique type Ring<Step: Owned> {
   claim every pub method { @store.follows(old @store) }
   // A closed episode is never reopened or extended.
   claim every pub method { @store.keeps_endings(old @store) }
+  // A window takes the starting weight as it becomes valid, and keeps its weight until that's set.
+  claim every pub method except [set_weight] { @carries_weights(old self) }
   // Each call leaves alone what isn't its job.
   claim every pub method {
     @capacity() == (old self).capacity() and @store.tag == old @store.tag
   }
   claim every pub method except [set_shape] { @shape == old @shape }
+  claim every pub method except [set_starting_weight] {
+    @starting_weight() == (old self).starting_weight()
+  }
   claim every pub method except [append] { @store.has_same_steps(old @store) }
   claim every pub method except [append] { @size() == (old self).size() }
   claim every pub method except [append] {
@@ -106,6 +111,8 @@ pub fn Ring.new(capacity: Int, shape: Shape) -> Ring<Step> fails BadCapacity use
   claim if succeeds {
     result.capacity() == capacity and result.shape == shape and result.size() == 0
   }
+
+  claim if succeeds { result.starting_weight() == 1 }
 
   check_capacity(capacity, shape)
   numbering = Numbering()
@@ -221,6 +228,8 @@ pub fn Ring.append(edit self, episode: EpisodeId, take step: Step) fails NotOpen
   }
 
   recount(edit @numbering, edit @weights, episode, @store, @shape)
+  proof only_one_episode_gains(old @store, @store, episode, @shape)
+  proof ranks_carry_weights(old self, self)
 }
 
 // Closes an episode that has reached its true end, which may then be padded.
@@ -250,11 +259,13 @@ pub fn Ring.abandon(edit self, episode: EpisodeId) fails NotOpen {
 
 fn Ring.close(edit self, episode: EpisodeId, status: Status) fails NotOpen {
   require status is not :open
+  claim @carries_weights(old self)
 
   if status is :finished { @prepare_for_windows(episode) }
   proof right_counts_are_limited(@numbering, @store, @shape)
   @store.close(episode, status)
   recount(edit @numbering, edit @weights, episode, @store, @shape)
+  proof ranks_carry_weights(old self, self)
 }
 
 pub fn Ring.window_count(self) -> Int { @numbering.total() }

@@ -36,7 +36,7 @@ pub proof fn no_ring_answers_for_another(
 ) {
   require ring.store.tag != other.store.tag
   claim if ring.locate(index) is some(handle) {
-    other.is_evicted(handle) and other.fetch(handle, fill) is none
+    other.is_evicted(handle) and other.fetch(handle, fill) is none and other.weight(handle) is none
   }
 
   claim if ring.store.owns(episode) {
@@ -54,12 +54,26 @@ fn a_duplicate_has_every_episode(ring: Ring<Int>, episode: EpisodeId) -> Ring<In
   ring.duplicate()
 }
 
+// A duplicate's own handle reads the weight that the original has for the same window.
+fn a_duplicate_has_every_weight(ring: Ring<Int>, ours: Handle, theirs: Handle) -> Ring<Int> {
+  proved require ring.weight(ours) is not none
+  proved require theirs.start == ours.start and theirs.length == ours.length
+  claim result.starting_weight() == ring.starting_weight()
+  claim if result.find_episode(ours.episode.number) == theirs.episode {
+    result.weight(theirs) == ring.weight(ours)
+  }
+
+  ring.duplicate()
+}
+
 type Call =
   | open
   | append(EpisodeId, Int)
   | finish(EpisodeId)
   | abandon(EpisodeId)
   | set_shape(Shape)
+  | set_starting_weight(Int)
+  | set_weight(Handle, Int)
 
 fn make_call(edit ring: Ring<Int>, call: Call) {
   claim ring.store.follows(old ring.store) and ring.store.keeps_endings(old ring.store)
@@ -70,6 +84,8 @@ fn make_call(edit ring: Ring<Int>, call: Call) {
     :finish(episode) => ring.finish(episode) catch _ {}
     :abandon(episode) => ring.abandon(episode) catch _ {}
     :set_shape(shape) => ring.set_shape(shape) catch _ {}
+    :set_starting_weight(weight) => ring.set_starting_weight(weight) catch _ {}
+    :set_weight(handle, weight) => _ = ring.set_weight(handle, weight) catch _ {}
   }
 }
 
@@ -80,6 +96,7 @@ fn no_call_panics(
   call: Call,
   shape: Shape,
   number: Int,
+  seed: Int,
   handle: Handle,
   fill: Fill<Int>,
 ) {
@@ -89,6 +106,8 @@ fn no_call_panics(
   _ = (ring.find_episode(number), ring.extent(handle.episode), ring.step(handle.episode, number))
   _ = (ring.locate(number), ring.window(number, fill))
   _ = (ring.is_evicted(handle), ring.fetch(handle, fill))
+  _ = (ring.weight_limit(), ring.starting_weight(), ring.total_weight(), ring.weight(handle))
+  _ = (ring.locate_point(number), ring.draw_batch(number, seed, fill))
   _ = Ring<Int>.new(number, shape) catch _ {}
   make_call(edit ring, call)
 }

@@ -95,6 +95,8 @@ pub fn ranks_in(extent: Extent?, shape: Shape) -> Ranks {
 
 // Returns the rank of the valid window that starts here, or none if there isn't one.
 pub fn rank_at(extent: Extent?, shape: Shape, start: Int) -> Int? {
+  claim if result is some(found) { start_at(extent, shape, found) == start }
+
   distance = try start.checked_add(shape.pad_before)
   rank = distance / shape.stride
   if distance % shape.stride == 0 and ranks_in(extent, shape).has(rank) { rank } else { none }
@@ -126,4 +128,23 @@ pub proof fn no_start_is_missed(extent: Extent, shape: Shape, start: Int) {
 // Each window holds a step, and a step is in at most `length` windows.
 pub proof fn steps_limit_windows(extent: Extent, shape: Shape) {
   claim starts_in(extent, shape).count <= shape.length * (extent.end - extent.first)
+}
+
+pub proof fn only_valid_windows_have_ranks(extent: Extent?, shape: Shape, start: Int) {
+  claim (rank_at(extent, shape, start) is not none)
+    == (extent is some(stored) and shape.allows(stored, start))
+
+  if extent is some(stored) {
+    if shape.allows(stored, start) { no_start_is_missed(stored, shape, start) }
+    if rank_at(extent, shape, start) is some(rank) {
+      each_start_is_valid(stored, shape, rank - first_rank(stored, shape))
+    }
+  }
+}
+
+pub proof fn eviction_adds_no_window(was: Extent, now: Extent, shape: Shape) {
+  require now.first >= was.first, now.end == was.end, now.status == was.status
+  claim every rank: Int {
+    if ranks_in(now, shape).has(rank) { ranks_in(was, shape).has(rank) }
+  }
 }

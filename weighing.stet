@@ -25,7 +25,11 @@ pub StartingWeightTooLarge is Shown {
 }
 
 // The most that a window may weigh, which keeps the total within an Int.
-pub fn Ring.weight_limit(self) -> Int { @weights.limit }
+pub fn Ring.weight_limit(self) -> Int {
+  claim result == Int.max_value() / (@capacity() * @shape.length)
+
+  @weights.limit
+}
 
 // The sum of the valid windows' weights.
 pub fn Ring.total_weight(self) -> Int { @weights.total(@numbering) }
@@ -35,6 +39,10 @@ pub fn Ring.starting_weight(self) -> Int { @weights.starting }
 
 // This leaves the windows that are already valid alone.
 pub fn Ring.set_starting_weight(edit self, weight: Int) fails BadWeight {
+  claim succeeds == (0 <= weight <= @weight_limit())
+  claim if succeeds { @starting_weight() == weight } else { identical(self, old self) }
+  claim identical(@store, old @store) and identical(@numbering, old @numbering)
+
   check_weight(weight, @weight_limit())
   @weights.set_starting(weight)
 }
@@ -42,11 +50,28 @@ pub fn Ring.set_starting_weight(edit self, weight: Int) fails BadWeight {
 // Returns none if the handle is evicted, is another ring's, or names no valid window under the
 // present shape.
 pub fn Ring.weight(self, handle: Handle) -> Int? {
+  claim (result is not none)
+    == (handle.length == @shape.length
+      and @extent(handle.episode) is some(extent)
+      and @shape.allows(extent, handle.start))
+  claim if result is some(weight) { 0 <= weight <= @weight_limit() }
+
+  proof shapes.only_valid_windows_have_ranks(@extent(handle.episode), @shape, handle.start)
   @weights.get(handle.episode.number, try rank_of(handle, @extent(handle.episode), @shape))
 }
 
 // Returns false, and changes nothing, if `weight(handle)` is none.
 pub fn Ring.set_weight(edit self, handle: Handle, weight: Int) -> ignorable Bool fails BadWeight {
+  claim succeeds == (0 <= weight <= @weight_limit())
+  claim if succeeds { result == ((old self).weight(handle) is not none) }
+  claim if succeeds and result { @weight(handle) == weight } else { identical(self, old self) }
+  claim every other: Handle {
+    (other.episode == handle.episode and other.start == handle.start)
+      or @weight(other) == (old self).weight(other)
+  }
+
+  claim identical(@store, old @store) and identical(@numbering, old @numbering)
+
   check_weight(weight, @weight_limit())
   extent = @extent(handle.episode)
   rank = rank_of(handle, extent, @shape) else return false
@@ -109,11 +134,19 @@ fn recut_rows<Step: Owned>(
   proved require can_number(store, after) and weights.starting <= limit_for(store.capacity, after)
   claim have_limit(result, limit_for(store.capacity, after))
     and has_right_ranks(result, store, after)
+  claim every number: Size { is_recut(result, weights, number, store, before, after) }
 
   spec limit = limit_for(store.capacity, after)
   var rows = Map<Size, Row>()
   for number, _ in store.episodes {
     invariant have_limit(rows, limit) and has_right_ranks(rows, store, after)
+    invariant every done: Size {
+      if _rest.has(done) {
+        not rows.has(done)
+      } else {
+        is_recut(rows, weights, done, store, before, after)
+      }
+    }
 
     if weights.starting != 1 or (before.length == after.length and weights.rows.has(number)) {
       extent = store.extent(store.id(number))
@@ -138,16 +171,44 @@ fn recut_row(
   proved require weights.starting <= limit
     and if before.length == after.length { weights.limit == limit }
   claim result.ranks == ranks_in(extent, after) and result.limit == limit
-
-  Row(ranks_in(extent, after), limit, rank => {
-    if before.length == after.length
-        and start_at(extent, after, rank) is some(start)
-        and rank_at(extent, before, start) is some(was) {
-      weights.get(number, was)
-    } else {
-      weights.starting
+  claim every rank: Int {
+    if result.get(rank) is some(weight) {
+      weight == recut_weight(weights, number, extent, before, after, rank)
     }
-  })
+  }
+
+  Row(
+    ranks_in(extent, after),
+    limit,
+    rank => recut_weight(weights, number, extent, before, after, rank),
+  )
+}
+
+// The weight of the window that has this rank under the new shape.
+fn recut_weight(
+  weights: Weights,
+  number: Size,
+  extent: Extent?,
+  before: Shape,
+  after: Shape,
+  rank: Int,
+) -> Int {
+  if before.length == after.length
+      and start_at(extent, after, rank) is some(start)
+      and rank_at(extent, before, start) is some(was) {
+    weights.get(number, was)
+  } else {
+    weights.starting
+  }
+}
+
+// Each valid window has the weight that it had, or the starting weight if it wasn't valid before.
+pub spec fn Ring.carries_weights(self, before: Ring<Step>) -> Bool {
+  every handle: Handle {
+    if @weight(handle) is some(weight) {
+      weight == (before.weight(handle) else before.starting_weight())
+    }
+  }
 }
 
 spec fn ranks_of<Step: Owned>(number: Size, store: Store<Step>, shape: Shape) -> Ranks {

@@ -45,7 +45,11 @@ pub fn Weights.set_starting(edit self, weight: Int) {
 pub fn Weights.total(self, numbering: Numbering) -> Int { @totals?.total else numbering.total() }
 
 // The weight of a valid window.
-pub fn Weights.get(self, episode: Size, rank: Int) -> Int { @rows.get(episode)?.get(rank) else 1 }
+pub fn Weights.get(self, episode: Size, rank: Int) -> Int {
+  claim 0 <= result <= max(@limit, 1)
+
+  @rows.get(episode)?.get(rank) else 1
+}
 
 // Returns the episode that has this point, and how many of its windows come before the point's.
 pub fn Weights.find(self, point: Int, numbering: Numbering) -> (Size, Int) {

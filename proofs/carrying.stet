@@ -1,0 +1,71 @@
+// Why a window keeps its weight. The weights are kept by rank, and a handle leads to just one rank.
+
+part of episodes
+
+proof fn ranks_carry_weights<Step: Owned>(before: Ring<Step>, after: Ring<Step>) {
+  require after.shape == before.shape, after.store.tag == before.store.tag
+  require every number: Size {
+    every rank: Int {
+      if ranks_of(number, after.store, after.shape).has(rank) {
+        after.weights.get(number, rank)
+          == if ranks_of(number, before.store, before.shape).has(rank) {
+            before.weights.get(number, rank)
+          } else {
+            before.weights.starting
+          }
+      }
+    }
+  }
+
+  claim after.carries_weights(before)
+}
+
+// An append gives no window to any episode but its own.
+proof fn only_one_episode_gains<Step: Owned>(
+  before: Store<Step>,
+  after: Store<Step>,
+  episode: EpisodeId,
+  shape: Shape,
+) {
+  require after.tag == before.tag, before.owns(episode)
+  require every other: EpisodeId {
+    if other != episode and after.extent(other) is some(now) {
+      before.extent(other) is some(was)
+        and now.first >= was.first
+        and now.end == was.end
+        and now.status == was.status
+    }
+  }
+
+  claim every number: Size {
+    every rank: Int {
+      if number != episode.number and ranks_of(number, after, shape).has(rank) {
+        ranks_of(number, before, shape).has(rank)
+      }
+    }
+  } by {
+    if number != episode.number
+        and before.extent(before.id(number)) is some(was)
+        and after.extent(after.id(number)) is some(now) {
+      shapes.eviction_adds_no_window(was, now, shape)
+    }
+  }
+}
+
+// Under the new shape, `rows` gives each of this episode's windows the weight that it should have.
+spec fn is_recut<Step: Owned>(
+  rows: Map<Size, Row>,
+  weights: Weights,
+  number: Size,
+  store: Store<Step>,
+  before: Shape,
+  after: Shape,
+) -> Bool {
+  extent = store.extent(store.id(number))
+  every rank: Int {
+    if ranks_in(extent, after).has(rank) {
+      (rows.get(number)?.get(rank) else 1)
+        == recut_weight(weights, number, extent, before, after, rank)
+    }
+  }
+}
