@@ -8,7 +8,7 @@ pub module
 must only panic explicitly
 must terminate
 
-part weighing, laws, proofs/totals, proofs/carrying
+part weighing, laws, proofs/totals, proofs/carrying, proofs/points
 
 import random
 import ./numbering { Numbering, finds_every_window, finds_in_order, is_rising }
@@ -16,7 +16,7 @@ import ./row { Row, can_weigh }
 import ./shape as shapes { Ranks, rank_at, ranks_in, start_at, starts_in }
 import ./store as stores { Episode, Store }
 import ./tally { prefix, sum_fits }
-import ./weights { Weights, have_limit, rows_fit }
+import ./weights { Weights, have_limit, points_are_in_order, rows_fit }
 
 pub type Shape = shapes.Shape
 pub type BadShape = shapes.BadShape

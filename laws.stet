@@ -26,6 +26,55 @@ pub proof fn every_valid_window_is_numbered(ring: Ring<Int>, episode: EpisodeId,
   }
 }
 
+// The sum of the weights of the windows before this index.
+pub spec fn weight_before(ring: Ring<Int>, index: Int) -> Int {
+  if 0 < index <= ring.window_count() {
+    weight_before(ring, index - 1) + weight_at(ring, index - 1)
+  } else {
+    0
+  }
+}
+
+pub spec fn weight_at(ring: Ring<Int>, index: Int) -> Int {
+  opaque
+
+  claim result >= 0
+
+  if 0 <= index < ring.window_count() and ring.locate(index) is some(handle) {
+    ring.weight(handle) else 0
+  } else {
+    0
+  }
+}
+
+pub proof fn the_total_is_the_sum_of_the_weights(ring: Ring<Int>) {
+  claim ring.total_weight() == weight_before(ring, ring.window_count())
+
+  episode_point_is_a_sum(ring, ring.numbering.episodes.size)
+}
+
+// A window owns as many points as its weight, and they follow those of the windows before it.
+pub proof fn each_window_owns_its_points(ring: Ring<Int>, index: Int, point: Int) {
+  require 0 <= index < ring.window_count()
+  claim (ring.locate_point(point) == ring.locate(index)) == owns_point(ring, index, point)
+
+  the_total_is_the_sum_of_the_weights(ring)
+  weight_before_grows(ring, 0, index)
+  weight_before_grows(ring, index + 1, ring.window_count())
+  if 0 <= point < ring.total_weight() {
+    owner = index_of_point(ring, point)
+    a_point_leads_to_its_owner(ring, point)
+    if owner != index {
+      no_window_is_numbered_twice(ring, min(owner, index), max(owner, index))
+      weight_before_grows(ring, min(owner, index) + 1, max(owner, index))
+    }
+  }
+}
+
+pub spec fn owns_point(ring: Ring<Int>, index: Int, point: Int) -> Bool {
+  0 <= point - weight_before(ring, index) < weight_at(ring, index)
+}
+
 // A ring finds nothing by another's handle or episode. That their tags differ is left to chance.
 pub proof fn no_ring_answers_for_another(
   ring: Ring<Int>,
@@ -133,13 +182,14 @@ fn a_step_is_never_replaced(
 }
 
 // Whatever calls follow, a kept handle gives the very same window or none, and that window's
-// padding is still only at true ends.
+// padding is still only at true ends. Once it's evicted, it has no weight.
 fn a_kept_handle_gives_its_own_window(
   edit ring: Ring<Int>,
   index: Int,
   fill: Fill<Int>,
   calls: [Call],
 ) -> Window<Int>? {
+  claim if result is none and (old ring).locate(index) is some(kept) { ring.weight(kept) is none }
   claim if result is some(window) { ring.pads_only_true_ends(window) }
   claim result is none or result == (old ring).window(index, fill)
 

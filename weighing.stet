@@ -82,9 +82,15 @@ pub fn Ring.set_weight(edit self, handle: Handle, weight: Int) -> ignorable Bool
 // Returns the handle of the window that owns `point`, or none if that's outside
 // `0..total_weight()`. The windows are laid out in index order, each as wide as its weight.
 pub fn Ring.locate_point(self, point: Int) -> Handle? {
+  claim (result is not none) == (0 <= point < @total_weight())
+  claim if result is some(handle) {
+    not @is_evicted(handle) and @weight(handle) is some(weight) and weight > 0
+  }
+
   if not 0 <= point < @total_weight() { return none }
   (number, offset) = @weights.find(point, @numbering)
   episode = @store.id(number)
+  proof nth_handle_has_nth_weight(self, number, offset)
   nth_handle(episode, @extent(episode), @shape, offset)
 }
 
@@ -96,10 +102,18 @@ pub fn Ring.draw_batch<Step: Owned + Copy>(
   seed: Int,
   fill: Fill<Step> = :edge,
 ) -> Batch<Step> {
+  claim result.total_weight == @total_weight() and result.window_count == @window_count()
+  claim result.draws.size == if @total_weight() == 0 { 0 } else { max(count, 0) }
+  claim every draw in result.draws { @is_true_draw(draw, fill) }
+
   total_weight = @total_weight()
   var draws = List<Draw<Step>>(), rng = random.new(seed)
   if total_weight > 0 {
-    for _ in 0..count { draws.push(@draw_at(rng.below(total_weight), fill)) }
+    for made in 0..count {
+      invariant draws.size == made and every draw in draws { @is_true_draw(draw, fill) }
+
+      draws.push(@draw_at(rng.below(total_weight), fill))
+    }
   }
 
   Batch { draws, total_weight, window_count: @window_count() }
@@ -107,9 +121,19 @@ pub fn Ring.draw_batch<Step: Owned + Copy>(
 
 fn Ring.draw_at<Step: Owned + Copy>(self, point: Int, fill: Fill<Step>) -> Draw<Step> {
   proved require 0 <= point < @total_weight()
+  claim @is_true_draw(result, fill)
 
   handle = @locate_point(point) else never
   Draw { window: @fetch(handle, fill) else never, weight: @weight(handle) else never }
+}
+
+// It's a true copy of a valid window, and comes with that window's weight, which isn't 0.
+pub spec fn Ring.is_true_draw(self, draw: Draw<Step>, fill: Fill<Step>) -> Bool {
+  handle = draw.window.handle
+  not @is_evicted(handle)
+    and @is_true_copy(draw.window, fill)
+    and @weight(handle) == draw.weight
+    and draw.weight > 0
 }
 
 fn rank_of(handle: Handle, extent: Extent?, shape: Shape) -> Int? {

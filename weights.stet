@@ -3,7 +3,7 @@
 part proofs/weight_totals
 
 import ./numbering { Numbering }
-import ./row { Row, can_weigh }
+import ./row { Row, can_weigh, points_are_in_a_row }
 import ./shape { Ranks }
 import ./tally { Tally, prefix, prefix_grows, sum_fits }
 
@@ -56,10 +56,10 @@ pub fn Weights.find(self, point: Int, numbering: Numbering) -> (Size, Int) {
   require 0 <= point < @total(numbering)
   proved require @follows(numbering)
   claim any at, listed in numbering.episodes {
-    listed == result.0 and 0 <= result.1 < numbering.counts()[at]
+    listed == result.0
+      and 0 <= result.1 < numbering.counts()[at]
+      and 0 <= point - @first_point(at, result.1, numbering) < @nth(listed, result.1)
   }
-
-  claim if @rows.get(result.0) is some(row) { @get(result.0, row.ranks.first + result.1) > 0 }
 
   totals = @totals else return numbering.find(point)
   (at, within) = totals.find(point)
@@ -206,6 +206,33 @@ fn total_at(at: Int, rows: Map<Size, Row>, numbering: Numbering) -> Int {
   rows.get(numbering.episodes[at])?.total() else numbering.count_at(at)
 }
 
+// The weight of the window that has `offset` others before it in its episode.
+pub spec fn Weights.nth(self, episode: Size, offset: Int) -> Int {
+  if @rows.get(episode) is some(row) and 0 <= offset < row.ranks.count() {
+    @get(episode, row.ranks.first + offset)
+  } else {
+    1
+  }
+}
+
+// Where the points of `numbering.episodes[at]` begin.
+pub spec fn Weights.episode_point(self, at: Int, numbering: Numbering) -> Int {
+  if @totals is some(totals) { prefix(totals.counts, at) } else { numbering.first_index(at) }
+}
+
+// Where that episode's points go on after its first `offset` windows.
+pub spec fn Weights.first_point(self, at: Int, offset: Int, numbering: Numbering) -> Int {
+  require 0 <= at < numbering.episodes.size
+
+  within = if @rows.get(numbering.episodes[at]) is some(row) {
+    row.first_point(row.ranks.first + offset)
+  } else {
+    offset
+  }
+
+  @episode_point(at, numbering) + within
+}
+
 // The rows and the totals are up to date with this numbering.
 pub spec fn Weights.follows(self, numbering: Numbering) -> Bool { @follows_except(-1, numbering) }
 
@@ -253,5 +280,24 @@ pub spec fn Weights.has_windows(self, episode: Size, ranks: Ranks, numbering: Nu
 pub spec fn Weights.has_changed_only(self, before: Weights, episode: Size, ranks: Ranks) -> Bool {
   (if @rows.get(episode) is some(row) { row.ranks == ranks }) and every other: Size {
     other == episode or identical(@rows.get(other), before.rows.get(other))
+  }
+}
+
+// An episode's windows lie end to end, from its own first point to the next episode's.
+pub proof fn points_are_in_order(weights: Weights, at: Int, offset: Int, numbering: Numbering) {
+  require weights.follows(numbering), 0 <= at < numbering.episodes.size
+  require 0 <= offset <= numbering.counts()[at]
+
+  spec point = weights.first_point(at, offset, numbering)
+  claim if offset == 0 { point == weights.episode_point(at, numbering) }
+  claim if offset == numbering.counts()[at] {
+    point == weights.episode_point(at + 1, numbering)
+  } else {
+    weights.first_point(at, offset + 1, numbering)
+      == point + weights.nth(numbering.episodes[at], offset)
+  }
+
+  if weights.rows.get(numbering.episodes[at]) is some(row) {
+    points_are_in_a_row(row, row.ranks.first + offset)
   }
 }
