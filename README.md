@@ -1,5 +1,5 @@
 # episodes
-A Stet package for experiments that learn from short windows cut out of longer runs, called episodes. Producers append steps to their own open episodes in one bounded ring. The ring numbers every valid fixed-length window, so you can ask how many there are and fetch the nth.
+A Stet package for experiments that learn from short windows cut out of longer runs, called episodes. Producers append steps to their own open episodes in one bounded ring. The ring numbers every valid fixed-length window, so you can ask how many there are and fetch the nth, or weigh them and draw batches by weight.
 
 ## Start
 Add it to your project with `stet add DIR lab/episodes`, where DIR is this folder. Then write `may use Random`, indented, below its entry in your package.stet. Each ring draws one random tag, by which it knows its own handles.
@@ -27,13 +27,39 @@ fn main() {
 
 demo/main.stet is a longer example. To sample uniformly, draw an index below `window_count()`.
 
+## Drawing by weight
+Every valid window has a whole-number weight, which is 1 until you say otherwise. This loop draws a batch, learns from it, and weighs each window by how wrong its forecast was.
+
+```stet
+import lab/episodes { Ring, Shape }
+
+fn main() {
+  var ring = Ring<Int>.new(100, Shape(2))
+  ring.set_starting_weight(50)  // A window that's never been drawn is then likely to be.
+  episode = ring.open()
+  for reading in [10, 11, 12, 40, 41] { ring.append(episode, reading) }
+
+  for round in 0..10 {
+    batch = ring.draw_batch(8, seed: round)
+    for draw in batch.draws {
+      error = (draw.window.steps[1] - draw.window.steps[0]).abs()
+      ring.set_weight(draw.window.handle, 1 + error)
+    }
+  }
+
+  Console.print("{ring.total_weight()}")  // 35
+}
+```
+
+Use a new seed for each batch, since the same seed, windows and weights give the same draws. To correct for bias, scale a draw's lesson by `F64(batch.total_weight) / F64(batch.window_count * draw.weight)`.
+
 ## Calls
 | Call | What it does |
 |-|-|
 | `Shape(length, stride: 1, pad_before: 0, pad_after: 0)` | Says how windows are cut. Length and stride are from 1 to 2^56, and each padding from 0 to `length - 1`, or it fails with `BadShape`. |
 | `Ring<Step>.new(capacity, shape)` | Makes a ring of at most `capacity` steps. It fails with `BadCapacity` unless `capacity * length`, which bounds the number of windows, is a positive Int. |
-| `set_shape(shape)` | Cuts the stored steps into other windows, and can fail in the same way. Old handles still work. |
-| `duplicate()` | Makes another ring with the same steps and windows, but its own handles and `EpisodeId`s. A ring can't be copied in any other way. |
+| `set_shape(shape)` | Cuts the stored steps into other windows, and can fail in the same way, or with `StartingWeightTooLarge` if that's above the new shape's limit. Old handles still fetch. A window that's valid both before and after, with the same start and length, keeps its weight, and other weights are forgotten. |
+| `duplicate()` | Makes another ring with the same steps, windows, weights and starting weight, but its own handles and `EpisodeId`s. A ring can't be copied in any other way. |
 | `find_episode(number)` | Returns the ring's own `EpisodeId` for a stored or open episode, or else none. Episodes keep their numbers and statuses in a duplicate, so go on with one there by `twin.find_episode(episode.number)`. |
 | `open()` | Begins an episode, and returns its `EpisodeId`. |
 | `append(episode, step)` | Adds a step. A full ring evicts the step that arrived first, whichever episode has it. |
@@ -46,8 +72,14 @@ demo/main.stet is a longer example. To sample uniformly, draw an index below `wi
 | `fetch(handle, fill)` | Copies that window out again, or returns none if it's evicted. |
 | `step(episode, position)`, `extent(episode)` | Read one step, or an episode's status and stored positions. |
 | `size()`, `capacity()`, `shape` | The number of steps stored, and the settings. |
+| `weight_limit()`, `total_weight()` | The most that a window may weigh, which is `(2^63 - 1) / (capacity * length)`, and the sum of the valid windows' weights. |
+| `starting_weight()`, `set_starting_weight(weight)` | Read or change the weight that a window takes as it becomes valid, by an append, a finish or a new shape. Existing windows keep theirs. |
+| `weight(handle)` | Returns that window's weight, or none if the handle is evicted, is another ring's, or names no valid window under the present shape. |
+| `set_weight(handle, weight)` | Sets it and returns true. Where `weight(handle)` is none, it changes nothing and returns false. |
+| `locate_point(point)` | Lays the windows out in index order, each as wide as its weight, and returns the handle at that point, or none outside `0..total_weight()`. |
+| `draw_batch(count, seed, fill)` | Draws `count` windows independently, with replacement, in proportion to their weights. The batch has `draws`, each with its `window` and `weight`, and the ring's `total_weight` and `window_count`. There are no draws if the total is 0 or the count is below 1. |
 
-`append`, `finish` and `abandon` fail with `NotOpen` on a closed episode. A mask is true for a real step. `fill` says what padding holds: `:edge`, the default, repeats the nearest step, and `:constant(step)` uses yours.
+`append`, `finish` and `abandon` fail with `NotOpen` on a closed episode. Setting a weight that isn't from 0 to the limit fails with `BadWeight`, whatever the handle. Both failures for weights give the `weight` and the `limit`. A mask is true for a real step. `fill` says what padding holds: `:edge`, the default, repeats the nearest step, and `:constant(step)` uses yours.
 
 ## Which windows are valid
 Positions count from 0 at an episode's true beginning. Windows start at `-pad_before`, and every `stride` from there, so eviction removes windows but never moves them. A window is valid if it holds at least one step and no evicted one, and ends within the episode, or within `pad_after` of the end of a finished one. With `Shape(3, pad_before: 1, pad_after: 1)` and the steps `abcd`:
@@ -58,13 +90,13 @@ Positions count from 0 at an episode's true beginning. Windows start at `-pad_be
 | finished | `.ab` `abc` `bcd` `cd.` |
 | finished, with `a` evicted | `bcd` `cd.` |
 
-Windows are numbered in the order that their episodes were opened, and then by their starts.
+Windows are numbered in the order that their episodes were opened, and then by their starts. Weights never affect which windows are valid, their indexes, or what's evicted.
 
 ## Take care
 - An index can mean another window after any change. To remember a window, keep its handle.
 - A handle or an `EpisodeId` works only with the ring that it came from. Any other reports the handle as evicted, and the episode as `NotOpen`.
 - Close every episode. An open one keeps a small record even when all its steps are evicted.
-- Tasks can share a ring through a port, as in `shared port Replay = Ring<Int> { open, append, finish, window_count, window }`. Don't wait between counting and fetching, and always pass `fill`, since a port has no defaults. tests/producers.tests shows how. With a `locked port`, another core can run between the two calls, so be ready for none.
+- Tasks can share a ring through a port, as in `shared port Replay = Ring<Int> { open, append, finish, window_count, window, draw_batch, set_weight }`. Don't wait between counting and fetching, and always pass `fill`, since a port has no defaults. tests/producers.tests shows how. With a `locked port`, another core can run between the two calls, so be ready for none.
 
 ## Cost
 `open`, `append`, `finish`, `abandon` and `locate` take amortized time that's logarithmic in the number of episodes, and `set_shape` takes linear time. A step is stored once, however many windows hold it, but each episode keeps spare room. A full ring of 7 KB steps took 1.5 to 2.4 times their size, and 4 times with episodes of one step. bench/main.stet times a full ring of a million Ints, with 16 producers and windows of 32:
@@ -75,6 +107,21 @@ Windows are numbered in the order that their episodes were opened, and then by t
 | 10 | 0.3 µs | 1.1 µs |
 | 1 | 0.9 µs | 2.1 µs |
 
+A ring whose weights you never change pays nothing for them, however many windows it has. Otherwise:
+- `weight`, `set_weight` and `locate_point` take amortized time that's logarithmic in the numbers of episodes and windows. So does each draw, besides copying its window. The total, the limit and the starting weight take constant time.
+- An episode stores its windows' weights only once one of them isn't 1. That first change takes time for each of its windows, and the ring's first takes time for each episode.
+- `append` and `finish` also take amortized logarithmic time for each window that they make or remove, and `set_shape` and `duplicate` take time for every window.
+- Weights took about 60 bytes a window, or 250 with episodes of one window. That's given back as windows go, apart from some 40 bytes for each forgotten episode, which a later `open` frees.
+
+bench/weighted.stet times 1,000 rounds on a million Ints with windows of 32, each of which appends 64 steps, draws 256 windows and sets their weights:
+
+| Steps in an episode | An append | A draw | Setting a weight | All the rounds |
+|-|-|-|-|-|
+| All of them | 0.2 µs | 2.2 µs | 0.2 µs | 0.6 s |
+| 1,000 | 0.5 µs | 2.0 µs | 0.3 µs | 0.6 s |
+| 10 | 0.6 µs | 2.0 µs | 1.1 µs | 0.8 s |
+| 1 | 1.8 µs | 2.9 µs | 1.7 µs | 1.3 s |
+
 ## What's proved
 - Each index below `window_count()` gives a valid window, and each valid window has exactly one index, in the order above.
 - A window's real steps are consecutive stored steps of one episode, so none is evicted. The mask marks exactly those, and the rest hold the fill.
@@ -83,7 +130,11 @@ Windows are numbered in the order that their episodes were opened, and then by t
 - Positions never skip, even in an open episode whose steps have all been evicted. `size()` grows by one with each append until the ring is full.
 - A handle is reported evicted exactly when one of its steps is gone, and a step never comes back. Until then, whatever calls come between, `fetch` gives the very window that the handle was made for.
 - An episode stays open until it's finished or abandoned, and is never reopened or extended after that.
-- A duplicate has each of the original's episodes, with the same steps and status, and `find_episode` finds it.
+- The total weight is the sum of the valid windows' weights. Each window owns exactly as many points as its weight, in index order, and no other point gives a handle.
+- A batch has as many draws as you asked for, unless the total is 0. Each is a true copy of a valid window, isn't evicted, and comes with that window's weight, which isn't 0.
+- A window takes the starting weight as it becomes valid. While it stays valid, even through a new shape, only `set_weight` on that very window changes its weight.
+- A handle has a weight exactly when it names a valid window, so an evicted one has none. Every weight is from 0 to the limit, and setting one fails exactly when it's outside that range.
+- A duplicate has each of the original's episodes, with the same steps, status and weights, and `find_episode` finds it.
 - If two rings have different tags, neither finds anything by the other's handles, or accepts its episodes.
 - Every call ends. No index is ever out of range, and no sum overflows. The only panic is for a ring that runs out of numbers.
 
@@ -91,13 +142,15 @@ Windows are numbered in the order that their episodes were opened, and then by t
 - **Types.** They're checked for a ring of Ints. Other types of step are only tested, though your release proves again the parts that keep indexes and sums in range, which takes some seconds for each type.
 - **Tags.** That two rings' tags differ is left to chance, with one clash in 2^63 pairs. That each ring draws its own is only tested. If you replace `Random` with a provider that repeats itself, such as one that's seeded afresh for each ring, the tags are the same, and one ring's handle fetches another's steps with no warning. For samples that repeat, use `random.new(seed)` and leave `Random` alone.
 - **Running out of numbers.** This is checked at run time. A ring panics if it's asked for more than 2^56 episodes, or for more than 2^56 steps in one. That's two centuries at ten million calls a second, and is the one `panic` that `stet add` reports.
-- **Running out of memory.** No proof rules it out. Fetching a window allocates its full length, and one that's too long for memory stops the program.
+- **Running out of memory.** No proof rules it out. Fetching a window allocates its full length, and one that's too long for memory stops the program. So does a batch that's too large, or a weight other than 1 in an episode with more windows than memory can hold weights for, which takes enormous padding.
 
 ## What's only tested
 - The whole package agrees with a plain model (tests/model.tests).
-- Tasks can share a ring (tests/producers.tests).
-- With 64 times as many episodes, a call does less than twice the work on average, and so does `set_shape` for each episode (tests/work.tests).
-- An idle or slow episode gives back the memory of its evicted steps, and a turnover of episodes doesn't add to a ring's memory (test/memory.sh).
-- Another project can add the package, run the example above and make a release (test/as-a-user.sh).
+- Draws are independent and in proportion to the weights, a seed repeats them, and a failure gives the right weight and limit (tests/weights.tests).
+- Tasks can share a ring, and draw and set weights through it (tests/producers.tests).
+- With 64 times as many episodes, a call does less than twice the work on average, and so does `set_shape` for each episode. The same goes for weights, with tiny episodes or one that's 64 times as long (tests/work.tests).
+- Nearly 2^63 windows take no memory while their weights don't change (tests/weights.tests), and the 1,000 rounds on one episode take a few seconds at most (test/million.sh).
+- An idle or slow episode gives back the memory of its evicted steps, weights give theirs back as their windows go, and a turnover of episodes doesn't add to a ring's memory (test/memory.sh).
+- Another project can add the package, run the examples above and make a release (test/as-a-user.sh).
 
 The times and sizes under Cost were measured by hand.

@@ -195,9 +195,7 @@ pub fn Ring.open(edit self) -> EpisodeId {
   }
 
   episode = @store.open()
-  spec before = @numbering
-  @numbering.push(episode.number, 0)
-  @weights.follow_open(proof_only(before), proof_only(@numbering))
+  @weights.add_episode(episode.number, edit @numbering)
   episode
 }
 
@@ -215,6 +213,11 @@ pub fn Ring.append(edit self, episode: EpisodeId, take step: Step) fails NotOpen
     }
   }
 
+  claim @carries_weights(old self) by {
+    only_one_episode_gains(old @store, @store, episode, @shape)
+    ranks_carry_weights(old self, self)
+  }
+
   @prepare_for_windows(episode)
   proof right_counts_are_limited(@numbering, @store, @shape)
   victim = @store.append(episode, step)
@@ -228,8 +231,6 @@ pub fn Ring.append(edit self, episode: EpisodeId, take step: Step) fails NotOpen
   }
 
   recount(edit @numbering, edit @weights, episode, @store, @shape)
-  proof only_one_episode_gains(old @store, @store, episode, @shape)
-  proof ranks_carry_weights(old self, self)
 }
 
 // Closes an episode that has reached its true end, which may then be padded.
@@ -259,13 +260,21 @@ pub fn Ring.abandon(edit self, episode: EpisodeId) fails NotOpen {
 
 fn Ring.close(edit self, episode: EpisodeId, status: Status) fails NotOpen {
   require status is not :open
-  claim @carries_weights(old self)
+  claim @carries_weights(old self) by {
+    only_one_episode_gains(old @store, @store, episode, @shape)
+    if status is :abandoned
+        and (old self).extent(episode) is some(was)
+        and @extent(episode) is some(now) {
+      prove ranks_in(now, @shape) == ranks_in(was, @shape)
+    }
+
+    ranks_carry_weights(old self, self)
+  }
 
   if status is :finished { @prepare_for_windows(episode) }
   proof right_counts_are_limited(@numbering, @store, @shape)
   @store.close(episode, status)
   recount(edit @numbering, edit @weights, episode, @store, @shape)
-  proof ranks_carry_weights(old self, self)
 }
 
 pub fn Ring.window_count(self) -> Int { @numbering.total() }
@@ -396,6 +405,13 @@ fn recount<Step: Owned>(
   proved require store.owns(episode) and numbering.episodes.has(episode.number)
   proved require can_number(store, shape) and others_are_limited(numbering, episode, store, shape)
   proved require weights.follows(numbering) and weights.limit == limit_for(store.capacity, shape)
+  claim every number: Size {
+    every rank: Int {
+      if ranks_of(number, store, shape).has(rank) {
+        weights.due(number, rank) == (old weights).due(number, rank)
+      }
+    }
+  }
 
   proof recount_fits(numbering, episode, store, shape)
   ranks = ranks_in(store.extent(episode), shape)

@@ -27,6 +27,7 @@ pub fn Numbering.push(edit self, episode: Size, count: Int) {
   proved require every listed in @episodes { listed < episode }
   proved require sum_fits(@counts() + [count])
   claim @episodes == old @episodes + [episode] and @counts() == old @counts() + [count]
+  claim @total() == (old self).total() + count
 
   @episodes.push(episode)
   @tally.push(count)

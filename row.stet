@@ -4,12 +4,8 @@ import ./shape { Ranks }
 import ./tally { Tally, prefix, sum_fits }
 
 // The tally begins at the rank `base`. A window that has gone stays in it for a while, weighing 0.
-pub type Row {
-  pub readonly ranks: Ranks,
-  pub readonly limit: ProofOnly<Int>,
-  base: Int,
-  tally: Tally,
-} where 0 <= base <= ranks.first and tally.counts.size == ranks.end - base
+pub type Row { pub readonly ranks: Ranks, pub readonly limit: Int, base: Int, tally: Tally }
+  where 0 <= base <= ranks.first and tally.counts.size == ranks.end - base
   claim is_within(@tally.counts, @ranks.first - @base, @limit)
   claim can_weigh(@ranks.count(), @limit)
 
@@ -25,7 +21,7 @@ spec fn is_within(weights: [Int], gone: Int, limit: Int) -> Bool {
   }
 }
 
-pub fn Row.new(ranks: Ranks, limit: ProofOnly<Int>, weight_of: pure fn(Int) -> Int) -> Row {
+pub fn Row.new(ranks: Ranks, limit: Int, weight_of: pure fn(Int) -> Int) -> Row {
   proved require can_weigh(ranks.count(), limit)
   proved require every rank in ranks.first..ranks.end { 0 <= weight_of(rank) <= limit }
   claim result.ranks == ranks and result.limit == limit
@@ -129,6 +125,15 @@ pub proof fn points_are_in_a_row(row: Row, rank: Int) {
 
   gone = row.ranks.first - row.base
   prefix_is_within(row.tally.counts, gone, row.limit, gone)
+}
+
+pub proof fn ones_add_up(row: Row, end: Int) {
+  require row.ranks.first <= end <= row.ranks.end
+  require every rank in row.ranks.first..end { row.get(rank) == 1 }
+  claim row.first_point(end) == end - row.ranks.first
+
+  points_are_in_a_row(row, max(end - 1, 0))
+  if end > row.ranks.first { ones_add_up(row, end - 1) }
 }
 
 proof fn prefix_is_within(weights: [Int], gone: Int, limit: Int, n: Int) {

@@ -18,7 +18,7 @@ fn expect_same(row: Row, first: Int, weights: [Int]) {
 
 test "it agrees with a list that never forgets" (changes: List<Change>) {
   var weights: List<Int> = [0, 1, 2], first = 1
-  var row = Row(Ranks { first, end: 3 }, proof_only(4), rank => rank)
+  var row = Row(Ranks { first, end: 3 }, 4, rank => rank)
   for change in changes {
     match change {
       :slide(gone, added, fresh) => {

@@ -131,6 +131,7 @@ pub proof fn steps_limit_windows(extent: Extent, shape: Shape) {
 }
 
 pub proof fn only_valid_windows_have_ranks(extent: Extent?, shape: Shape, start: Int) {
+  require Int.min_value() <= start <= Int.max_value()
   claim (rank_at(extent, shape, start) is not none)
     == (extent is some(stored) and shape.allows(stored, start))
 

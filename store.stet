@@ -153,6 +153,9 @@ pub fn Store.close(edit self, id: EpisodeId, status: Status) fails NotOpen {
   claim if fails { identical(self, old self) }
   claim if succeeds { @has_closed(old self, id, status) }
   claim @has_same_steps(old self)
+  claim if (old self).extent(id) is some(was) and @extent(id) is some(now) {
+    now.first == was.first and now.end == was.end
+  }
 
   if not @is_open(id) { fail NotOpen { episode: id } }
   edit episode = @episodes[id.number]

@@ -112,19 +112,20 @@ pub fn Ring.draw_batch<Step: Owned + Copy>(
     for made in 0..count {
       invariant draws.size == made and every draw in draws { @is_true_draw(draw, fill) }
 
-      draws.push(@draw_at(rng.below(total_weight), fill))
+      // The invariant shows that there's always a draw. A user's release rejects `else never` here.
+      if @draw_at(rng.below(total_weight), fill) is some(draw) { draws.push(draw) }
     }
   }
 
   Batch { draws, total_weight, window_count: @window_count() }
 }
 
-fn Ring.draw_at<Step: Owned + Copy>(self, point: Int, fill: Fill<Step>) -> Draw<Step> {
-  proved require 0 <= point < @total_weight()
-  claim @is_true_draw(result, fill)
+fn Ring.draw_at<Step: Owned + Copy>(self, point: Int, fill: Fill<Step>) -> Draw<Step>? {
+  claim (result is not none) == (0 <= point < @total_weight())
+  claim if result is some(draw) { @is_true_draw(draw, fill) }
 
-  handle = @locate_point(point) else never
-  Draw { window: @fetch(handle, fill) else never, weight: @weight(handle) else never }
+  handle = try @locate_point(point)
+  Draw { window: try @fetch(handle, fill), weight: try @weight(handle) }
 }
 
 // It's a true copy of a valid window, and comes with that window's weight, which isn't 0.
@@ -142,6 +143,16 @@ fn rank_of(handle: Handle, extent: Extent?, shape: Shape) -> Int? {
 
 // This comes before an episode may gain windows. It needs a row for them, unless they'll weigh 1.
 fn Ring.prepare_for_windows(edit self, episode: EpisodeId) {
+  claim every number: Size {
+    every rank: Int {
+      if ranks_of(number, @store, @shape).has(rank) {
+        @weights.due(number, rank) == (old @weights).get(number, rank)
+      } else if number == episode.number and @store.is_open(episode) {
+        @weights.due(number, rank) == old @weights.starting
+      }
+    }
+  }
+
   if @weights.starting != 1 and @store.is_open(episode) {
     @weights.ensure_row(episode.number, ranks_in(@extent(episode), @shape), @numbering)
   }
@@ -160,7 +171,7 @@ fn recut_rows<Step: Owned>(
     and has_right_ranks(result, store, after)
   claim every number: Size { is_recut(result, weights, number, store, before, after) }
 
-  spec limit = limit_for(store.capacity, after)
+  limit = limit_for(store.capacity, after)
   var rows = Map<Size, Row>()
   for number, _ in store.episodes {
     invariant have_limit(rows, limit) and has_right_ranks(rows, store, after)
@@ -175,7 +186,7 @@ fn recut_rows<Step: Owned>(
     if weights.starting != 1 or (before.length == after.length and weights.rows.has(number)) {
       extent = store.extent(store.id(number))
       proof episode_can_be_weighed(number, store, after)
-      row = recut_row(weights, number, extent, before, after, proof_only(limit))
+      row = recut_row(weights, number, extent, before, after, limit)
       if row.ranks.count() > 0 { rows[number] = row }
     }
   }
@@ -189,7 +200,7 @@ fn recut_row(
   extent: Extent?,
   before: Shape,
   after: Shape,
-  limit: ProofOnly<Int>,
+  limit: Int,
 ) -> Row {
   proved require can_weigh(ranks_in(extent, after).count(), limit)
   proved require weights.starting <= limit

@@ -3,7 +3,7 @@
 part proofs/weight_totals
 
 import ./numbering { Numbering }
-import ./row { Row, can_weigh, points_are_in_a_row }
+import ./row { Row, can_weigh, ones_add_up, points_are_in_a_row }
 import ./shape { Ranks }
 import ./tally { Tally, prefix, prefix_grows, sum_fits }
 
@@ -98,21 +98,22 @@ pub fn Weights.ensure_row(edit self, episode: Size, ranks: Ranks, numbering: Num
 
   if @rows.has(episode) { return }
   proof each_count_can_be_weighed(numbering, @limit)
-  @rows[episode] = Row(ranks, proof_only(@limit), _ => 1)
+  @rows[episode] = Row(ranks, @limit, _ => 1)
+  proof ones_add_up(@rows[episode], ranks.end)
   @peak_size = max(@peak_size, @rows.size)
   proof totals_fit(@rows, @limit, numbering)
   if @totals is none { @totals = totals_of(@rows, numbering) }
 }
 
-// Catches up with a numbering that has one more episode, with no windows.
-pub fn Weights.follow_open(edit self, before: ProofOnly<Numbering>, after: ProofOnly<Numbering>) {
-  proved require @follows(before) and after.counts() == before.counts() + [0]
-  proved require after.episodes.last() is some(opened)
-    and after.episodes == before.episodes + [opened]
-    and not @rows.has(opened)
-  claim @follows(after) and identical(@rows, old @rows)
+// Adds an episode that has no windows yet, both here and to the numbering.
+pub fn Weights.add_episode(edit self, episode: Size, edit numbering: Numbering) {
+  proved require @follows(numbering) and not @rows.has(episode)
+  proved require every listed in numbering.episodes { listed < episode }
+  claim @follows(numbering) and identical(@rows, old @rows)
+  claim numbering.episodes == old numbering.episodes + [episode]
+  claim numbering.counts() == (old numbering).counts() + [0]
 
-  proof zero_adds_nothing(before.counts())
+  numbering.push(episode, 0)
   proof if @totals is some(totals) { zero_adds_nothing(totals.counts) }
   if edit @totals is some(totals) { totals.push(0) }
 }
@@ -132,9 +133,10 @@ pub fn Weights.follow_recount(edit self, episode: Size, ranks: Ranks, numbering:
   proved require @follows_except(episode, numbering) and is_counted(episode, ranks, numbering)
   claim @follows(numbering) and @has_changed_only(old self, episode, ranks)
   claim @rows.has(episode) == ((old @rows).has(episode) and ranks.count() > 0)
-  claim every rank in ranks.first..ranks.end {
-    @get(episode, rank)
-      == if (old @rows).get(episode) is some(row) { row.get(rank) else @starting } else { 1 }
+  claim every number: Size {
+    every rank: Int {
+      if number != episode or ranks.has(rank) { @due(number, rank) == (old self).due(number, rank) }
+    }
   }
 
   if @totals is none { return }
@@ -204,6 +206,13 @@ fn total_at(at: Int, rows: Map<Size, Row>, numbering: Numbering) -> Int {
   claim result >= 0
 
   rows.get(numbering.episodes[at])?.total() else numbering.count_at(at)
+}
+
+// What a window with this rank weighs, or would weigh if a recount found it valid.
+pub spec fn Weights.due(self, episode: Size, rank: Int) -> Int {
+  opaque
+
+  if @rows.get(episode) is some(row) { row.get(rank) else @starting } else { 1 }
 }
 
 // The weight of the window that has `offset` others before it in its episode.

@@ -7,7 +7,7 @@ proof fn ranks_carry_weights<Step: Owned>(before: Ring<Step>, after: Ring<Step>)
   require every number: Size {
     every rank: Int {
       if ranks_of(number, after.store, after.shape).has(rank) {
-        after.weights.get(number, rank)
+        after.weights.due(number, rank)
           == if ranks_of(number, before.store, before.shape).has(rank) {
             before.weights.get(number, rank)
           } else {
@@ -18,6 +18,18 @@ proof fn ranks_carry_weights<Step: Owned>(before: Ring<Step>, after: Ring<Step>)
   }
 
   claim after.carries_weights(before)
+
+  valid_windows_have_their_due(after)
+}
+
+proof fn valid_windows_have_their_due<Step: Owned>(ring: Ring<Step>) {
+  claim every number: Size {
+    every rank: Int {
+      if ranks_of(number, ring.store, ring.shape).has(rank) {
+        ring.weights.get(number, rank) == ring.weights.due(number, rank)
+      }
+    }
+  }
 }
 
 // An append gives no window to any episode but its own.
@@ -27,7 +39,7 @@ proof fn only_one_episode_gains<Step: Owned>(
   episode: EpisodeId,
   shape: Shape,
 ) {
-  require after.tag == before.tag, before.owns(episode)
+  require after.tag == before.tag
   require every other: EpisodeId {
     if other != episode and after.extent(other) is some(now) {
       before.extent(other) is some(was)
@@ -39,12 +51,12 @@ proof fn only_one_episode_gains<Step: Owned>(
 
   claim every number: Size {
     every rank: Int {
-      if number != episode.number and ranks_of(number, after, shape).has(rank) {
+      if before.id(number) != episode and ranks_of(number, after, shape).has(rank) {
         ranks_of(number, before, shape).has(rank)
       }
     }
   } by {
-    if number != episode.number
+    if before.id(number) != episode
         and before.extent(before.id(number)) is some(was)
         and after.extent(after.id(number)) is some(now) {
       shapes.eviction_adds_no_window(was, now, shape)

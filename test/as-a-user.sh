@@ -15,11 +15,14 @@ echo "The user is warned of out_of_numbers, but of no unproved guard or loop."
 cat ../notice
 grep -qF 'has 1 call of `panic`. ' ../notice
 
-echo "The README's example prints what its comments say."
-sed -n '/^```stet$/,/^```$/p' "$package/README.md" | grep -v '^```' > src/main.stet
-sed -n 's|.*Console.print.*  // ||p' src/main.stet > ../expected
-stet run > ../printed
-diff ../expected ../printed
+echo "The README's examples print what their comments say."
+for heading in Start 'Drawing by weight'; do
+  sed -n "/^## $heading\$/,/^## /p" "$package/README.md" |
+    sed -n '/^```stet$/,/^```$/p' | grep -v '^```' > src/main.stet
+  sed -n 's|.*Console.print.*  // ||p' src/main.stet > ../expected
+  stet run > ../printed
+  diff ../expected ../printed
+done
 
 # A user's release proves some of the package's claims again, for the user's own type of step.
 echo "A program whose steps are records can be released."
@@ -34,7 +37,9 @@ fn main() {
   ring.append(episode, Reading { sensors: [0.5], label: "a", reward: 1.0 })
   ring.finish(episode)
   ring.abandon(ring.open())
+  ring.set_starting_weight(3)
   ring.set_shape(Shape(1))
+  for draw in ring.draw_batch(2, seed: 1).draws { ring.set_weight(draw.window.handle, 5) }
   window = ring.duplicate().window(0) else return
   Console.print("{window.steps.map(step => step.label).join(",")}")
 }

@@ -3,7 +3,7 @@
 # `stet eval --cost` counts the heap's bytes exactly, which a test can't.
 set -eu
 
-last_heap_size() { sed -n '$s/.* and \([0-9]*\) bytes of heap.*/\1/p'; }
+last_heap_size() { sed -n 's/.* and \([0-9]*\) bytes of heap.*/\1/p' | tail -n 1; }
 
 # Prints the most heap that a ring of 10,000 Ints holds, as the lines in $1 run $2 times.
 peak_heap() {
@@ -47,3 +47,24 @@ expect_steady "One weighted episode that never ends" 5 \
     for step in 0..10_000 { ring.append(slow[0], step) }'
 expect_steady "Weighted episodes of one window" 15000 \
   'ring.set_starting_weight(2); ring.append(episode, 0); ring.append(episode, 1); ring.finish(episode)'
+
+# Prints the most heap that 20 rings hold. Each had 2,500 episodes of one window that weighed $1,
+# until a long episode with no valid window evicted them.
+heap_after_windows_go() {
+  stet eval episodes.stet --cost << END | last_heap_size
+var rings = List<Ring<Int>>()
+  for _ in 0..20 {
+    var ring = Ring<Int>.new(2500, Shape(1, stride: 1_000_000))
+    ring.set_starting_weight($1)
+    for _ in 0..2500 { short = ring.open(); ring.append(short, 0); ring.finish(short) }
+    long = ring.open()
+    for step in 0..=2500 { ring.append(long, step) }
+    rings.push(ring)
+  }
+END
+}
+
+plain=$(heap_after_windows_go 1)
+weighted=$(heap_after_windows_go 2)
+echo "Rings whose windows have gone: $plain bytes, or $weighted if they were weighted"
+test "$weighted" -lt $((plain * 5 / 4))
