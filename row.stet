@@ -96,7 +96,6 @@ pub fn Row.slide(edit self, ranks: Ranks, fresh: Int) {
       weight == if at < gone { 0 } else { before[at] }
     }
 
-    proof weights_fit(@tally.counts.with_item_at(gone, 0), gone, @ranks.count(), @limit)
     @tally.set(gone, 0)
   }
 
@@ -122,9 +121,6 @@ pub proof fn points_are_in_a_row(row: Row, rank: Int) {
   claim if row.get(rank) is some(weight) {
     row.first_point(rank + 1) == row.first_point(rank) + weight
   }
-
-  gone = row.ranks.first - row.base
-  prefix_is_within(row.tally.counts, gone, row.limit, gone)
 }
 
 pub proof fn ones_add_up(row: Row, end: Int) {
@@ -132,7 +128,6 @@ pub proof fn ones_add_up(row: Row, end: Int) {
   require every rank in row.ranks.first..end { row.get(rank) == 1 }
   claim row.first_point(end) == end - row.ranks.first
 
-  points_are_in_a_row(row, max(end - 1, 0))
   if end > row.ranks.first { ones_add_up(row, end - 1) }
 }
 

@@ -134,13 +134,6 @@ pub proof fn only_valid_windows_have_ranks(extent: Extent?, shape: Shape, start:
   require Int.min_value() <= start <= Int.max_value()
   claim (rank_at(extent, shape, start) is not none)
     == (extent is some(stored) and shape.allows(stored, start))
-
-  if extent is some(stored) {
-    if shape.allows(stored, start) { no_start_is_missed(stored, shape, start) }
-    if rank_at(extent, shape, start) is some(rank) {
-      each_start_is_valid(stored, shape, rank - first_rank(stored, shape))
-    }
-  }
 }
 
 pub proof fn eviction_adds_no_window(was: Extent, now: Extent, shape: Shape) {

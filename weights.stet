@@ -114,7 +114,6 @@ pub fn Weights.add_episode(edit self, episode: Size, edit numbering: Numbering) 
   claim numbering.counts() == (old numbering).counts() + [0]
 
   numbering.push(episode, 0)
-  proof if @totals is some(totals) { zero_adds_nothing(totals.counts) }
   if edit @totals is some(totals) { totals.push(0) }
 }
 
@@ -159,7 +158,6 @@ fn Weights.retotal(edit self, episode: Size, numbering: Numbering) {
     at = numbering.place_of(episode)
     total = total_at(at, @rows, numbering)
     proof totals_fit(@rows, @limit, numbering)
-    prove totals.counts.with_item_at(at, total) == true_totals(@rows, numbering)
     totals.set(at, total)
   }
 }
@@ -193,7 +191,6 @@ fn totals_of(rows: Map<Size, Row>, numbering: Numbering) -> Tally? {
 
     proof first_part_fits(all, at + 1)
     total = total_at(at, rows, numbering)
-    prove totals.counts + [total] == all[..at + 1]
     totals.push(total)
   }
 

@@ -56,6 +56,7 @@ proof fn only_one_episode_gains<Step: Owned>(
       }
     }
   } by {
+    // Any other episode can only have lost a step.
     if before.id(number) != episode
         and before.extent(before.id(number)) is some(was)
         and after.extent(after.id(number)) is some(now) {

@@ -28,7 +28,6 @@ proof fn an_index_has_nth_weight(ring: Ring<Int>, at: Int, offset: Int) {
 
   finds_every_window(ring.numbering, at, offset)
   nth_handle_has_nth_weight(ring, ring.numbering.episodes[at], offset)
-  unfold weight_at(ring, index)
 }
 
 proof fn first_point_is_a_sum(ring: Ring<Int>, at: Int, offset: Int) {

@@ -120,7 +120,6 @@ proof fn episode_can_be_weighed<Step: Owned>(number: Size, store: Store<Step>, s
   spec count = ranks_of(number, store, shape).count()
   claim can_weigh(count, limit_for(store.capacity, shape))
 
-  count_is_limited(number, store, shape)
   windows_can_be_weighed(count, store.capacity, shape)
 }
 
@@ -133,7 +132,6 @@ proof fn total_can_be_weighed<Step: Owned>(numbering: Numbering, store: Store<St
   claim can_weigh(numbering.total(), limit_for(store.capacity, shape))
 
   limited_sum_fits(numbering.episodes, numbering.counts(), store, shape)
-  windows_can_be_weighed(numbering.total(), store.capacity, shape)
 }
 
 proof fn numbering_can_be_weighed<Step: Owned>(

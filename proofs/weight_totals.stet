@@ -30,21 +30,10 @@ proof fn each_count_can_be_weighed(numbering: Numbering, limit: Int) {
   require can_weigh(numbering.total(), limit)
   claim every at, count in numbering.counts() { can_weigh(count, limit) } by {
     prefix_grows(numbering.counts(), 0, at)
-    prefix_grows(numbering.counts(), at + 1, numbering.episodes.size)
   }
 }
 
 proof fn first_part_fits(counts: [Int], size: Int) {
   require sum_fits(counts), 0 <= size <= counts.size, every count in counts { count >= 0 }
   claim sum_fits(counts[..size])
-
-  prove every n in 0..=size { prefix(counts[..size], n) == prefix(counts, n) }
-
-  prefix_grows(counts, size, counts.size)
-}
-
-proof fn zero_adds_nothing(counts: [Int]) {
-  claim prefix(counts + [0], counts.size + 1) == prefix(counts, counts.size)
-
-  prove every n in 0..=counts.size { prefix(counts + [0], n) == prefix(counts, n) }
 }
