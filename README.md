@@ -107,9 +107,9 @@ Windows are numbered in the order that their episodes were opened, and then by t
 | 10 | 0.3 µs | 1.1 µs |
 | 1 | 0.9 µs | 2.1 µs |
 
-A ring whose weights you never change pays nothing for them, however many windows it has. Otherwise:
+A ring whose weights you never change stores none and spends no time on each window, however many it has. Otherwise:
 - `weight`, `set_weight` and `locate_point` take amortized time that's logarithmic in the numbers of episodes and windows. So does each draw, besides copying its window. The total, the limit and the starting weight take constant time.
-- An episode stores its windows' weights only once one of them isn't 1. That first change takes time for each of its windows, and the ring's first takes time for each episode.
+- An episode stores its windows' weights only once you change one, or extend or recut it while the starting weight isn't 1. That first change takes time for each of its windows, and the ring's first takes time for each episode.
 - `append` and `finish` also take amortized logarithmic time for each window that they make or remove, and `set_shape` and `duplicate` take time for every window.
 - Weights took about 60 bytes a window, or 250 with episodes of one window. That's given back as windows go, apart from some 40 bytes for each forgotten episode, which a later `open` frees.
 
@@ -139,7 +139,7 @@ bench/weighted.stet times 1,000 rounds on a million Ints with windows of 32, eac
 - Every call ends. No index is ever out of range, and no sum overflows. The only panic is for a ring that runs out of numbers.
 
 ## Where the proofs stop
-- **Types.** They're checked for a ring of Ints. Other types of step are only tested, though your release proves again the parts that keep indexes and sums in range, which takes some seconds for each type.
+- **Types.** They're checked for a ring of Ints. Other types of step are only tested, though your release proves again the parts that keep indexes and sums in range, which takes a minute or so the first time.
 - **Tags.** That two rings' tags differ is left to chance, with one clash in 2^63 pairs. That each ring draws its own is only tested. If you replace `Random` with a provider that repeats itself, such as one that's seeded afresh for each ring, the tags are the same, and one ring's handle fetches another's steps with no warning. For samples that repeat, use `random.new(seed)` and leave `Random` alone.
 - **Running out of numbers.** This is checked at run time. A ring panics if it's asked for more than 2^56 episodes, or for more than 2^56 steps in one. That's two centuries at ten million calls a second, and is the one `panic` that `stet add` reports.
 - **Running out of memory.** No proof rules it out. Fetching a window allocates its full length, and one that's too long for memory stops the program. So does a batch that's too large, or a weight other than 1 in an episode with more windows than memory can hold weights for, which takes enormous padding.
@@ -151,6 +151,6 @@ bench/weighted.stet times 1,000 rounds on a million Ints with windows of 32, eac
 - With 64 times as many episodes, a call does less than twice the work on average, and so does `set_shape` for each episode. The same goes for weights, with tiny episodes or one that's 64 times as long (tests/work.tests).
 - Nearly 2^63 windows take no memory while their weights don't change (tests/weights.tests), and the 1,000 rounds on one episode take a few seconds at most (test/million.sh).
 - An idle or slow episode gives back the memory of its evicted steps, weights give theirs back as their windows go, and a turnover of episodes doesn't add to a ring's memory (test/memory.sh).
-- Another project can add the package, run the examples above and make a release (test/as-a-user.sh).
+- The examples above print what they say (test/readme.sh). Another project can add the package, run them and make a release (slow/as-a-user.sh, which has to be run by hand).
 
 The times and sizes under Cost were measured by hand.
