@@ -414,11 +414,13 @@ fn recount<Step: Owned>(
   }
 
   proof recount_fits(numbering, episode, store, shape)
-  ranks = ranks_in(store.extent(episode), shape)
-  numbering.set(episode.number, ranks.count())
+  extent = store.extent(episode)
+  numbering.set(episode.number, count_windows(extent, shape))
   proof count_is_limited(episode.number, store, shape)
   proof total_can_be_weighed(numbering, store, shape)
-  weights.follow_recount(episode.number, ranks, numbering)
+  if weights.are_stored() {
+    weights.follow_recount(episode.number, ranks_in(extent, shape), numbering)
+  }
 }
 
 // Counts each episode's windows afresh, and leaves out the episodes that the store has forgotten.

@@ -44,6 +44,9 @@ pub fn Weights.set_starting(edit self, weight: Int) {
 
 pub fn Weights.total(self, numbering: Numbering) -> Int { @totals?.total else numbering.total() }
 
+// If not, every window weighs 1, and a recount leaves nothing to catch up with.
+pub fn Weights.are_stored(self) -> Bool { @totals is not none }
+
 // The weight of a valid window.
 pub fn Weights.get(self, episode: Size, rank: Int) -> Int {
   claim 0 <= result <= max(@limit, 1)
@@ -138,7 +141,6 @@ pub fn Weights.follow_recount(edit self, episode: Size, ranks: Ranks, numbering:
     }
   }
 
-  if @totals is none { return }
   proof each_count_can_be_weighed(numbering, @limit)
   if ranks.count() == 0 {
     @remove_row(episode)
