@@ -30,6 +30,7 @@ pub type Store<Step: Owned> {
   pub readonly opened: Size,
   pub readonly episodes: Map<Size, Episode<Step>>,
   pub readonly arrivals: Deque<Size>,  // The episode of each stored step, oldest first.
+  peak_size: Size,  // The most arrivals at any change of capacity since they last gave memory back.
 } where capacity >= 1
   claim @arrivals.size <= @capacity
   claim every number, _ in @episodes { number < @opened }
@@ -49,7 +50,7 @@ pub fn Store.new(capacity: Int) -> Store<Step> uses Random {
   claim result.capacity == capacity and result.size() == 0
   claim every id: EpisodeId { result.extent(id) is none }
 
-  Store { tag: new_tag(), capacity, opened: 0, episodes: Map(), arrivals: Deque() }
+  Store { tag: new_tag(), capacity, opened: 0, episodes: Map(), arrivals: Deque(), peak_size: 0 }
 }
 
 pub fn Store.duplicate<Step: Owned + Copy>(self) -> Store<Step> uses Random {
@@ -161,6 +162,29 @@ pub fn Store.close(edit self, id: EpisodeId, status: Status) fails NotOpen {
   edit episode = @episodes[id.number]
   episode.status = status
   if episode.steps.is_empty() { _ = @episodes.swap_remove(id.number) }
+}
+
+// Evicts the oldest steps until the rest fit, and returns how many that was.
+pub fn Store.set_capacity(edit self, capacity: Int) -> Size {
+  require capacity >= 1
+
+  excess = Size(max(@size() - capacity, 0))
+  @peak_size = max(@peak_size, @size())
+  for _ in 0..excess {
+    evict_step(edit @episodes, @arrivals[0])
+    @arrivals.pop_front()
+  }
+
+  @capacity = capacity
+  @episodes.shrink_to_fit()
+
+  // This moves every arrival that's left, so it waits until enough have gone to pay for that.
+  if @arrivals.size <= @peak_size / 4 {
+    @arrivals.shrink_to_fit()
+    @peak_size = @arrivals.size
+  }
+
+  excess
 }
 
 fn evict_step<Step: Owned>(edit episodes: Map<Size, Episode<Step>>, number: Size) {

@@ -39,6 +39,23 @@ test "a closed episode refuses more, and nothing is evicted for that" {
   expect "{NotOpen { episode: id }}" == "episode 0 isn't open"
 }
 
+test "a smaller capacity evicts the steps that arrived first, and a larger one makes room" {
+  var store = Store<Text>.new(5)
+  a = store.open()
+  b = store.open()
+  for (episode, step) in [(b, "b0"), (a, "a0"), (b, "b1"), (a, "a1")] {
+    _ = store.append(episode, step)
+  }
+
+  expect store.set_capacity(4) == 0
+  expect store.set_capacity(1) == 3
+  expect store.step(a, 0) is none and store.step(a, 1) == "a1"
+  expect store.extent(b) == Extent { first: 2, end: 2, status: :open }
+  expect store.set_capacity(2) == 0 and store.size() == 1
+  expect store.append(b, "b2") is none
+  expect store.append(b, "b3") == a
+}
+
 test "the last episode number and the last position can be used" {
   var store = Store<Int>.new(1)
   store.opened = (1 << 56) - 1
