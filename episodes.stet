@@ -51,15 +51,14 @@ pub unique type Ring<Step: Owned> {
   // A window takes the starting weight as it becomes valid, and keeps its weight until that's set.
   claim every pub method except [set_weight] { @carries_weights(old self) }
   // Each call leaves alone what isn't its job.
-  claim every pub method {
-    @capacity() == (old self).capacity() and @store.tag == old @store.tag
-  }
+  claim every pub method { @store.tag == old @store.tag }
+  claim every pub method except [set_capacity] { @capacity() == (old self).capacity() }
   claim every pub method except [set_shape] { @shape == old @shape }
   claim every pub method except [set_starting_weight] {
     @starting_weight() == (old self).starting_weight()
   }
-  claim every pub method except [append] { @store.has_same_steps(old @store) }
-  claim every pub method except [append] { @size() == (old self).size() }
+  claim every pub method except [append, set_capacity] { @store.has_same_steps(old @store) }
+  claim every pub method except [append, set_capacity] { @size() == (old self).size() }
   claim every pub method except [append] {
     every id: EpisodeId {
       if (old self).extent(id) is some(was) and @extent(id) is some(now) { now.end == was.end }
@@ -151,6 +150,23 @@ pub fn Ring.set_shape(edit self, shape: Shape) fails BadCapacity | StartingWeigh
   rows = recut_rows(@weights, @store, @shape, shape)
   @weights = Weights(limit, starting, rows, @numbering)
   @shape = shape
+}
+
+// Changes how many steps the ring may hold, and returns how many of its oldest it evicted to fit.
+// A larger capacity lowers the weight limit, so it's refused if any weight would be above that.
+pub fn Ring.set_capacity(edit self, capacity: Int) -> ignorable Size
+    fails BadCapacity | WeightTooLarge {
+  if capacity == @capacity() { return 0 }
+  check_capacity(capacity, @shape)
+  limit = limit_for(capacity, @shape)
+  heaviest = @weights.heaviest()
+  if heaviest > limit { fail WeightTooLarge { weight: heaviest, limit } }
+
+  evicted = @store.set_capacity(capacity)
+  @numbering = renumbered(@numbering, @store, @shape)
+  rows = trimmed_rows(@weights, @store, @shape)
+  @weights = Weights(limit, @weights.starting, rows, @numbering)
+  evicted
 }
 
 pub fn Ring.capacity(self) -> Int { @store.capacity }

@@ -53,6 +53,9 @@ pub fn Row.get(self, rank: Int) -> Int? {
   if @ranks.has(rank) { @tally.counts[rank - @base] } else { none }
 }
 
+// The largest weight, or 0 if there are no windows.
+pub fn Row.heaviest(self) -> Int { @tally.counts.max() else 0 }
+
 pub fn Row.set(edit self, rank: Int, weight: Int) {
   require @ranks.has(rank), weight >= 0
   proved require weight <= @limit

@@ -24,6 +24,16 @@ pub StartingWeightTooLarge is Shown {
   }
 }
 
+// A window's weight, or the starting weight, is above the limit that a new capacity would give the
+// ring. `weight` is the largest of them all.
+pub data WeightTooLarge { weight: Int, limit: Int }
+
+pub WeightTooLarge is Shown {
+  fn text(self) -> Text {
+    "the new capacity limits weights to {@limit}, but a window or the starting weight has {@weight}"
+  }
+}
+
 // The most that a window may weigh, which keeps the total within an Int.
 pub fn Ring.weight_limit(self) -> Int {
   claim result == Int.max_value() / (@capacity() * @shape.length)
@@ -235,6 +245,20 @@ fn recut_weight(
   } else {
     weights.starting
   }
+}
+
+// Works out the rows for a store whose capacity has changed, which can only have lost windows.
+fn trimmed_rows<Step: Owned>(weights: Weights, store: Store<Step>, shape: Shape) -> Map<Size, Row> {
+  limit = limit_for(store.capacity, shape)
+  var rows = Map<Size, Row>()
+  for number, _ in weights.rows {
+    ranks = ranks_in(store.extent(store.id(number)), shape)
+    if ranks.count() > 0 {
+      rows[number] = Row(ranks, limit, rank => weights.get(number, rank))
+    }
+  }
+
+  rows
 }
 
 // Each valid window has the weight that it had, or the starting weight if it wasn't valid before.

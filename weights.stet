@@ -54,6 +54,13 @@ pub fn Weights.get(self, episode: Size, rank: Int) -> Int {
   @rows.get(episode)?.get(rank) else 1
 }
 
+// The largest of the starting weight and those in the rows.
+pub fn Weights.heaviest(self) -> Int {
+  var heaviest = @starting
+  for _, row in @rows { heaviest = max(heaviest, row.heaviest()) }
+  heaviest
+}
+
 // Returns the episode that has this point, and how many of its windows come before the point's.
 pub fn Weights.find(self, point: Int, numbering: Numbering) -> (Size, Int) {
   require 0 <= point < @total(numbering)
