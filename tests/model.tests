@@ -13,13 +13,18 @@ type Model {
   settings: Settings,
   runs: List<Run> = [],
   appended: Int = 0,
+  evicted: Int = 0,
   starting_weight: Int = 1,
   weights: Map<List<Int>, Int> = Map(),
 }
 
 const padding = -1
 
-fn Model.is_evicted(self, cell: Int) -> Bool { cell != padding and cell < @appended - @capacity }
+fn Model.is_evicted(self, cell: Int) -> Bool { cell != padding and cell < @evicted }
+
+fn Model.evict_until_the_rest_fit(edit self) {
+  while @appended - @evicted > @capacity { @evicted += 1 }
+}
 
 fn Model.is_stored(self, run: Int) -> Bool {
   @runs[run].is_open or @runs[run].steps.any(cell => not @is_evicted(cell))
@@ -80,6 +85,7 @@ fn Pair.append(edit self, run: Int) {
   @ring.append(@ids[run], @model.appended)
   @model.runs[run].steps.push(@model.appended)
   @model.appended += 1
+  @model.evict_until_the_rest_fit()
   @model.reweigh()
 }
 
@@ -94,6 +100,14 @@ fn Pair.reshape(edit self, settings: Settings) {
   @ring.set_shape(shape_of(settings))
   @model.settings = settings
   @model.reweigh()
+}
+
+fn Pair.resize(edit self, capacity: Int) {
+  evicted_before = @model.evicted
+  @model.capacity = capacity
+  @model.evict_until_the_rest_fit()
+  @model.reweigh()
+  expect @ring.set_capacity(capacity) == @model.evicted - evicted_before
 }
 
 fn Pair.set_starting_weight(edit self, weight: Int) {
@@ -121,7 +135,11 @@ fn Pair.duplicate(edit self) {
 
 fn Pair.compare(edit self) {
   expected = @model.windows()
-  expect @ring.size() == min(@model.appended, @model.capacity)
+  expect @ring.size() == @model.appended - @model.evicted and @ring.capacity() == @model.capacity
+  for run, id in @ids {
+    expect (@ring.extent(id) is not none) == @model.is_stored(run)
+  }
+
   expect @ring.window_count() == expected.size and @ring.window(expected.size) is none
   for index, cells in expected {
     window = @ring.window(index, :constant(padding)) else panic("the index is in range")
@@ -185,6 +203,7 @@ type Action =
   | close(Producer, Bool)
   | reshape(Draw)
   | recut(Draw)
+  | resize(Capacity)
   | duplicate
   | weigh(u8, Weight)
   | weigh_any(u8, Weight)
@@ -202,6 +221,7 @@ fn play(capacity: Int, settings: Settings, actions: [Action]) {
         length = Small(pair.model.settings.length)
         pair.reshape(Draw { ..draw, length }.settings())
       }
+      :resize(steps) => pair.resize(steps)
       :duplicate => pair.duplicate()
       :weigh(pick, weight) => if pair.ring.window_count() > 0 {
         window = pair.ring.window(Int(pick) % pair.ring.window_count(), :constant(padding))
@@ -227,6 +247,7 @@ test "it agrees with the model" (capacity: Capacity, draw: Draw, actions: List<A
 
 test "it agrees through a long run, in which one slow episode outlives many others" {
   is_weighted = each(false, true)
+  is_resized = each(false, true)
   var actions = List<Action>()
   for turn in 0..300 {
     producer = 1 + turn % 2
@@ -235,6 +256,7 @@ test "it agrees through a long run, in which one slow episode outlives many othe
     if turn % 23 == 0 { actions.push(:append(0, 5)) }
     if is_weighted and turn % 4 == 0 { actions.push(:weigh(u8(turn % 251), turn % 5)) }
     if is_weighted and turn % 31 == 0 { actions.push(:start_at(turn % 3)) }
+    if is_resized and turn % 13 == 12 { actions.push(:resize(1 + turn * 7 % 16)) }
   }
 
   play(

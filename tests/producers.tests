@@ -1,6 +1,6 @@
 // Several tasks share one ring, as README.md describes.
 
-import episodes { BadWeight, Handle, NotOpen, Ring, Shape }
+import episodes { BadCapacity, BadWeight, Handle, NotOpen, Ring, Shape, WeightTooLarge }
 import tasks
 
 data Reading { episode: Int, position: Int }
@@ -17,6 +17,9 @@ shared port Replay = Ring<Reading> {
   weight,
   set_weight,
   total_weight,
+  size,
+  capacity,
+  set_capacity,
 }
 
 const episode_length = 7
@@ -112,6 +115,43 @@ test "two learners draw batches and set weights while three producers write"
       () => tasks.all(() => produce(1ms), () => produce(2ms), () => produce(3ms)),
       () => learn_by_weight(0),
       () => learn_by_weight(100),
+    )
+  })
+}
+
+// Shrinks and grows the ring in turn, and returns how many steps that evicted. It writes steps too,
+// so there are some to evict even if the producers are late.
+fn resize(capacities: [Int]) -> Int {
+  var evicted = 0
+  for capacity in capacities {
+    produce(300us)
+    size = Replay.size()
+    expect size <= Replay.capacity()
+    expect Replay.set_capacity(0) fails BadCapacity { .. }
+    if Replay.total_weight() > Replay.window_count() {
+      expect Replay.set_capacity(Int.max_value() / 3) fails WeightTooLarge { limit: 1, .. }
+    }
+
+    expect Replay.set_capacity(capacity) == max(size - capacity, 0)
+    expect Replay.size() == min(size, capacity) and Replay.capacity() == capacity
+    evicted += size - Replay.size()
+  }
+
+  evicted
+}
+
+fn resize_in_two_tasks() {
+  (first, second) = tasks.all(() => resize([8, 16, 3, 12]), () => resize([14, 6, 20, 2, 12]))
+  expect first + second > 0
+}
+
+test "two tasks change the capacity while two learners draw and three producers write"
+    with Replay = Ring<Reading>.new(12, Shape(3, pad_before: 2, pad_after: 2)) {
+  simulate(() => {
+    _ = tasks.all(
+      () => tasks.all(() => produce(1ms), () => produce(2ms), () => produce(3ms)),
+      () => tasks.all(() => learn_by_weight(0), () => learn_by_weight(100)),
+      resize_in_two_tasks,
     )
   })
 }
