@@ -41,12 +41,15 @@ fn produce(pause: Duration) {
 // Fetches every window, lets the producers run, and then looks at what became of each.
 fn learn() {
   var kept = 0, evicted = 0
-  for _ in 0..20 {
+  for round in 0..20 {
     windows = List.filled_by(
       Replay.window_count(),
       index => Replay.window(index, :edge) else panic("no other task has run"),
     )
-    _ = tasks.sleep(3ms)
+
+    // A learner sometimes refills the ring itself, so it sees evictions even if the producers
+    // stall.
+    if round % 10 == 0 { produce(1ms) } else { _ = tasks.sleep(3ms) }
     for window in windows {
       handle = window.handle
       for slot, step in window.steps {
@@ -81,11 +84,12 @@ fn learned_weight(handle: Handle) -> Int { 100 * handle.episode.number + handle.
 // Draws a batch, lets the other tasks run, and then sets the weights, some of them too late.
 fn learn_by_weight(first_seed: Int) {
   var on_time = 0, late = 0
-  for seed in first_seed..first_seed + 20 {
+  for seed in first_seed..first_seed + 25 {
     batch = Replay.draw_batch(8, seed, :edge)
 
     // A learner sometimes refills the ring itself, so it's late even if the producers have ended.
-    if seed % 10 == 0 { produce(1ms) } else { _ = tasks.sleep(3ms) }
+    // And it sometimes doesn't wait, so it's on time however fast the others evict.
+    if seed % 10 == 0 { produce(1ms) } else if seed % 5 != 1 { _ = tasks.sleep(3ms) }
     for draw in batch.draws {
       handle = draw.window.handle
       expect draw.weight == 1 or draw.weight == learned_weight(handle)
