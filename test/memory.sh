@@ -68,3 +68,33 @@ plain=$(heap_after_windows_go 1)
 weighted=$(heap_after_windows_go 2)
 echo "Rings whose windows have gone: $plain bytes, or $weighted if they were weighted"
 test "$weighted" -lt $((plain * 5 / 4))
+
+# Prints the most heap held while $1 rings are made in turn, each by the line in $2.
+heap_of_rings() {
+  stet eval episodes.stet --cost << END | last_heap_size
+var rings = List<Ring<Int>>()
+  for _ in 0..$1 { $2; rings.push(ring) }
+END
+}
+
+# Only a peak can be measured, and a second ring raises that by what the first still holds.
+held_by_ring() { echo $(($(heap_of_rings 2 "$1") - $(heap_of_rings 1 "$1"))); }
+
+# The ring that $2 fills holds less than a tenth as much after $3.
+expect_shrunk() {
+  full=$(held_by_ring "$2")
+  shrunk=$(held_by_ring "$2; $3")
+  echo "$1: $full bytes, and then $shrunk"
+  test "$shrunk" -gt 0
+  test "$shrunk" -lt $((full / 10))
+}
+
+expect_shrunk "A million weighted steps, cut to a thousand" \
+  'var ring = Ring<Int>.new(1_000_000, Shape(32)); ring.set_starting_weight(2); episode = ring.open(); for step in 0..1_000_000 { ring.append(episode, step) }' \
+  'ring.set_capacity(1000)'
+expect_shrunk "Weighted episodes of one step, cut to a hundredth" \
+  'var ring = Ring<Int>.new(10_000, Shape(1)); ring.set_starting_weight(2); for _ in 0..10_000 { short = ring.open(); ring.append(short, 0); ring.finish(short) }' \
+  'ring.set_capacity(100)'
+expect_shrunk "One episode, cut a little at a time" \
+  'var ring = Ring<Int>.new(10_000, Shape(1)); episode = ring.open(); for step in 0..10_000 { ring.append(episode, step) }' \
+  'for capacity in reverse 100..10_000 { ring.set_capacity(capacity) }'

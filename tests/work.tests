@@ -134,3 +134,27 @@ fn reopening_work(steps: Int) -> Int {
 test "a long weighted episode adds no work to opening others, or to a new starting weight" {
   expect reopening_work(large) < 2 * reopening_work(small)
 }
+
+fn resizing_work(steps: Int, is_one_episode: Bool, is_weighted: Bool, capacity: Int) -> Int {
+  var ring = ring_of_steps(steps, is_one_episode)
+  if is_weighted {
+    ring.set_starting_weight(2)
+    ring.set_shape(ring.shape)
+  }
+
+  mean_work(1, _ => ring.set_capacity(capacity))
+}
+
+test "a new capacity takes linear work" {
+  (is_one_episode, is_weighted) = (each(true, false), each(true, false))
+  percent = each(1, 50, 200)
+  small_work = resizing_work(small, is_one_episode, is_weighted, small * percent / 100)
+  large_work = resizing_work(large, is_one_episode, is_weighted, large * percent / 100)
+  expect large_work < 2 * 64 * small_work
+}
+
+test "a new capacity takes no work for the steps that stay, while weights haven't changed" {
+  change = each(-1, 1)
+  expect resizing_work(large, true, false, large + change)
+    < 2 * resizing_work(small, true, false, small + change)
+}
