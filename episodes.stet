@@ -8,7 +8,7 @@ pub module
 must only panic explicitly
 must terminate
 
-part weighing, laws, proofs/totals, proofs/carrying, proofs/points
+part weighing, laws, proofs/totals, proofs/carrying, proofs/points, proofs/heaviest
 
 import random
 import ./numbering { Numbering, finds_every_window, finds_in_order, is_rising }
@@ -156,14 +156,31 @@ pub fn Ring.set_shape(edit self, shape: Shape) fails BadCapacity | StartingWeigh
 // A larger capacity lowers the weight limit, so it's refused if any weight would be above that.
 pub fn Ring.set_capacity(edit self, capacity: Int) -> ignorable Size
     fails BadCapacity | WeightTooLarge {
+  claim succeeds
+    == (1 <= capacity * @shape.length <= Int.max_value()
+      and (old self).weighs_at_most(Int.max_value() / (capacity * @shape.length)))
+  claim if fails or capacity == (old self).capacity() { identical(self, old self) }
+  claim if succeeds {
+    @capacity() == capacity and @size() == min((old self).size(), capacity)
+  }
+
+  claim if succeeds { result == (old self).size() - @size() }
+  claim if succeeds { @store.has_evicted(old @store, result) }
+  claim @carries_weights(old self) by {
+    only_one_episode_gains(old @store, @store, none, @shape)
+    ranks_carry_weights(old self, self)
+  }
+
   if capacity == @capacity() { return 0 }
   check_capacity(capacity, @shape)
   limit = limit_for(capacity, @shape)
   heaviest = @weights.heaviest()
+  proof the_heaviest_decides(self, limit)
   if heaviest > limit { fail WeightTooLarge { weight: heaviest, limit } }
 
   evicted = @store.set_capacity(capacity)
   @numbering = renumbered(@numbering, @store, @shape)
+  proof numbering_can_be_weighed(@numbering, @store, @shape)
   rows = trimmed_rows(@weights, @store, @shape)
   @weights = Weights(limit, @weights.starting, rows, @numbering)
   evicted

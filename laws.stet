@@ -115,12 +115,34 @@ fn a_duplicate_has_every_weight(ring: Ring<Int>, ours: Handle, theirs: Handle) -
   ring.duplicate()
 }
 
+// A window whose steps are all still stored after a new capacity is as valid as it was, and the
+// same handle gives the same steps and weight. No other handle gains a weight.
+fn a_new_capacity_keeps_each_window_that_stays(
+  edit ring: Ring<Int>,
+  capacity: Int,
+  handle: Handle,
+  fill: Fill<Int>,
+) {
+  claim if ring.weight(handle) is some(weight) { (old ring).weight(handle) == weight }
+  claim if not ring.is_evicted(handle) {
+    ring.fetch(handle, fill) == (old ring).fetch(handle, fill)
+  }
+
+  // Every handle that a ring gives has this `first`.
+  claim if not ring.is_evicted(handle) and handle.first == max(handle.start, 0) {
+    ring.weight(handle) == (old ring).weight(handle)
+  }
+
+  _ = ring.set_capacity(capacity) catch _ {}
+}
+
 type Call =
   | open
   | append(EpisodeId, Int)
   | finish(EpisodeId)
   | abandon(EpisodeId)
   | set_shape(Shape)
+  | set_capacity(Int)
   | set_starting_weight(Int)
   | set_weight(Handle, Int)
 
@@ -133,6 +155,7 @@ fn make_call(edit ring: Ring<Int>, call: Call) {
     :finish(episode) => ring.finish(episode) catch _ {}
     :abandon(episode) => ring.abandon(episode) catch _ {}
     :set_shape(shape) => ring.set_shape(shape) catch _ {}
+    :set_capacity(capacity) => _ = ring.set_capacity(capacity) catch _ {}
     :set_starting_weight(weight) => ring.set_starting_weight(weight) catch _ {}
     :set_weight(handle, weight) => _ = ring.set_weight(handle, weight) catch _ {}
   }

@@ -54,7 +54,15 @@ pub fn Row.get(self, rank: Int) -> Int? {
 }
 
 // The largest weight, or 0 if there are no windows.
-pub fn Row.heaviest(self) -> Int { @tally.counts.max() else 0 }
+pub fn Row.heaviest(self) -> Int {
+  claim every rank: Int {
+    if @get(rank) is some(weight) { weight <= result }
+  }
+
+  claim result == 0 or any rank in @ranks.first..@ranks.end { @get(rank) == result }
+
+  @tally.counts.max() else 0
+}
 
 pub fn Row.set(edit self, rank: Int, weight: Int) {
   require @ranks.has(rank), weight >= 0

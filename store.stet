@@ -167,10 +167,22 @@ pub fn Store.close(edit self, id: EpisodeId, status: Status) fails NotOpen {
 // Evicts the oldest steps until the rest fit, and returns how many that was.
 pub fn Store.set_capacity(edit self, capacity: Int) -> Size {
   require capacity >= 1
+  claim @capacity == capacity and result == max((old self).size() - capacity, 0)
+  claim @has_evicted(old self, result)
 
   excess = Size(max(@size() - capacity, 0))
   @peak_size = max(@peak_size, @size())
-  for _ in 0..excess {
+  spec arrivals = @arrivals.items()
+  for done in 0..excess {
+    invariant @arrivals.items() == arrivals[done..]
+    invariant every number: Size {
+      @arrivals.items().count_of(number) == stored_steps(@episodes, number).size
+    }
+
+    invariant every number: Size {
+      has_lost(old @episodes, @episodes, number, arrivals[..done].count_of(number))
+    }
+
     evict_step(edit @episodes, @arrivals[0])
     @arrivals.pop_front()
   }
@@ -251,6 +263,43 @@ pub spec fn Store.has_appended(self, before: Store<Step>, id: EpisodeId, step: S
         }
       }
     }
+}
+
+// The `count` steps that arrived first are gone, and no other step changed. An episode is forgotten
+// only if it's closed and has lost every step.
+pub spec fn Store.has_evicted(self, before: Store<Step>, count: Int) -> Bool {
+  arrivals = before.arrivals.items()
+  0 <= count <= arrivals.size and @arrivals.items() == arrivals[count..] and every id: EpisodeId {
+    if before.extent(id) is some(was) {
+      first = was.first + arrivals[..count].count_of(id.number)
+      (if @extent(id) is some(now) {
+        now.first == first and now.end == was.end and now.status == was.status
+      } else {
+        first == was.end and was.status is not :open
+      })
+        and every position: Int {
+          position < first or identical(@step(id, position), before.step(id, position))
+        }
+    } else {
+      @extent(id) is none
+    }
+  }
+}
+
+// This episode has lost its first `count` steps, and is forgotten if it's closed and has no others.
+spec fn has_lost<Step: Owned>(
+  before: Map<Size, Episode<Step>>,
+  after: Map<Size, Episode<Step>>,
+  number: Size,
+  count: Int,
+) -> Bool {
+  was = before.get(number) else return not after.has(number)
+  now = after.get(number) else return count == was.steps.size and was.status is not :open
+  now.status == was.status
+    and (now.status is :open or now.steps.size > 0)
+    and now.evicted == was.evicted + count
+    and now.steps.size == was.steps.size - count
+    and every at, step in now.steps.items() { identical(step, was.steps.items()[at + count]) }
 }
 
 // The episode has this status or has been forgotten, and no other episode changed.

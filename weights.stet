@@ -56,8 +56,24 @@ pub fn Weights.get(self, episode: Size, rank: Int) -> Int {
 
 // The largest of the starting weight and those in the rows.
 pub fn Weights.heaviest(self) -> Int {
+  claim @starting <= result <= @limit
+  claim every episode: Size {
+    every rank: Int { @get(episode, rank) <= max(result, 1) }
+  }
+
+  claim result == @starting or any _, row in @rows {
+    any rank in row.ranks.first..row.ranks.end { row.get(rank) == result }
+  }
+
   var heaviest = @starting
-  for _, row in @rows { heaviest = max(heaviest, row.heaviest()) }
+  for _, row in @rows {
+    invariant every done: Size {
+      if not _rest.has(done) and @rows.get(done) is some(seen) { seen.heaviest() <= heaviest }
+    }
+
+    heaviest = max(heaviest, row.heaviest())
+  }
+
   heaviest
 }
 

@@ -32,11 +32,11 @@ proof fn valid_windows_have_their_due<Step: Owned>(ring: Ring<Step>) {
   }
 }
 
-// An append gives no window to any episode but its own.
+// An append gives no window to any episode but its own, and a new capacity gives none at all.
 proof fn only_one_episode_gains<Step: Owned>(
   before: Store<Step>,
   after: Store<Step>,
-  episode: EpisodeId,
+  episode: EpisodeId?,
   shape: Shape,
 ) {
   require after.tag == before.tag
@@ -56,7 +56,7 @@ proof fn only_one_episode_gains<Step: Owned>(
       }
     }
   } by {
-    // Any other episode can only have lost a step.
+    // Any other episode can only have lost steps.
     if before.id(number) != episode
         and before.extent(before.id(number)) is some(was)
         and after.extent(after.id(number)) is some(now) {
@@ -79,6 +79,21 @@ spec fn is_recut<Step: Owned>(
     if ranks_in(extent, after).has(rank) {
       (rows.get(number)?.get(rank) else 1)
         == recut_weight(weights, number, extent, before, after, rank)
+    }
+  }
+}
+
+// `rows` gives each of this episode's windows the weight that it has in `weights`.
+spec fn is_trimmed<Step: Owned>(
+  rows: Map<Size, Row>,
+  weights: Weights,
+  number: Size,
+  store: Store<Step>,
+  shape: Shape,
+) -> Bool {
+  every rank: Int {
+    if ranks_of(number, store, shape).has(rank) {
+      (rows.get(number)?.get(rank) else 1) == weights.get(number, rank)
     }
   }
 }

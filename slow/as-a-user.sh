@@ -39,6 +39,7 @@ fn main() {
   ring.abandon(ring.open())
   ring.set_starting_weight(3)
   ring.set_shape(Shape(1))
+  ring.set_capacity(2)
   for draw in ring.draw_batch(2, seed: 1).draws { ring.set_weight(draw.window.handle, 5) }
   window = ring.duplicate().window(0) else return
   Console.print("{window.steps.map(step => step.label).join(",")}")
