@@ -53,13 +53,37 @@ fn main() {
 
 Use a new seed for each batch, since the same seed, windows and weights give the same draws. To correct for bias, scale a draw's lesson by `F64(batch.total_weight) / F64(batch.window_count * draw.weight)`.
 
+## Changing the capacity
+You can change the capacity of a ring that's in use. Producers go on writing, and the windows that stay keep their handles and weights.
+
+```stet
+import lab/episodes { Ring, Shape }
+
+fn main() {
+  var ring = Ring<Int>.new(4, Shape(2))
+  episode = ring.open()
+  for reading in [10, 20, 30, 40] { ring.append(episode, reading) }
+
+  evicted = ring.set_capacity(3)
+  Console.print("{evicted} {ring.window_count()}")  // 1 2
+
+  // The 10 doesn't come back, but nothing more is evicted until there are 100 steps.
+  ring.set_capacity(100)
+  ring.append(episode, 50)
+  Console.print("{ring.size()} {ring.window_count()}")  // 4 3
+}
+```
+
+A larger capacity lowers `weight_limit()`. If a window's weight or the starting weight would be above the new limit, the call fails with `WeightTooLarge` and changes nothing. Lower those weights, and then try again.
+
 ## Calls
 | Call | What it does |
 |-|-|
 | `Shape(length, stride: 1, pad_before: 0, pad_after: 0)` | Says how windows are cut. Length and stride are from 1 to 2^56, and each padding from 0 to `length - 1`, or it fails with `BadShape`. |
 | `Ring<Step>.new(capacity, shape)` | Makes a ring of at most `capacity` steps. It fails with `BadCapacity` unless `capacity * length`, which bounds the number of windows, is a positive Int. |
 | `set_shape(shape)` | Cuts the stored steps into other windows, and can fail in the same way, or with `StartingWeightTooLarge` if that's above the new shape's limit. Old handles still fetch. A window that's valid both before and after, with the same start and length, keeps its weight, and other weights are forgotten. |
-| `duplicate()` | Makes another ring with the same steps, windows, weights and starting weight, but its own handles and `EpisodeId`s. A ring can't be copied in any other way. |
+| `set_capacity(capacity)` | Evicts the oldest steps, whichever episodes have them, until the rest just fit, and returns how many that was. The shape and the starting weight stay, and open episodes stay open. It fails with `BadCapacity` as a new ring would, or with `WeightTooLarge`, which gives the largest weight. |
+| `duplicate()` | Makes another ring with the same capacity, steps, windows, weights and starting weight, but its own handles and `EpisodeId`s. A ring can't be copied in any other way. |
 | `find_episode(number)` | Returns the ring's own `EpisodeId` for a stored or open episode, or else none. Episodes keep their numbers and statuses in a duplicate, so go on with one there by `twin.find_episode(episode.number)`. |
 | `open()` | Begins an episode, and returns its `EpisodeId`. |
 | `append(episode, step)` | Adds a step. A full ring evicts the step that arrived first, whichever episode has it. |
@@ -79,7 +103,7 @@ Use a new seed for each batch, since the same seed, windows and weights give the
 | `locate_point(point)` | Lays the windows out in index order, each as wide as its weight, and returns the handle at that point, or none outside `0..total_weight()`. |
 | `draw_batch(count, seed, fill)` | Draws `count` windows independently, with replacement, in proportion to their weights. The batch has `draws`, each with its `window` and `weight`, and the ring's `total_weight` and `window_count`. There are no draws if the total is 0 or the count is below 1. |
 
-`append`, `finish` and `abandon` fail with `NotOpen` on a closed episode. Setting a weight that isn't from 0 to the limit fails with `BadWeight`, whatever the handle. Both failures for weights give the `weight` and the `limit`. A mask is true for a real step. `fill` says what padding holds: `:edge`, the default, repeats the nearest step, and `:constant(step)` uses yours.
+`append`, `finish` and `abandon` fail with `NotOpen` on a closed episode. Setting a weight that isn't from 0 to the limit fails with `BadWeight`, whatever the handle. Each failure for weights gives the `weight` and the `limit`. A mask is true for a real step. `fill` says what padding holds: `:edge`, the default, repeats the nearest step, and `:constant(step)` uses yours.
 
 ## Which windows are valid
 Positions count from 0 at an episode's true beginning. Windows start at `-pad_before`, and every `stride` from there, so eviction removes windows but never moves them. A window is valid if it holds at least one step and no evicted one, and ends within the episode, or within `pad_after` of the end of a finished one. With `Shape(3, pad_before: 1, pad_after: 1)` and the steps `abcd`:
@@ -96,7 +120,7 @@ Windows are numbered in the order that their episodes were opened, and then by t
 - An index can mean another window after any change. To remember a window, keep its handle.
 - A handle or an `EpisodeId` works only with the ring that it came from. Any other reports the handle as evicted, and the episode as `NotOpen`.
 - Close every episode. An open one keeps a small record even when all its steps are evicted.
-- Tasks can share a ring through a port, as in `shared port Replay = Ring<Int> { open, append, finish, window_count, window, draw_batch, set_weight }`. Don't wait between counting and fetching, and always pass `fill`, since a port has no defaults. tests/producers.tests shows how. With a `locked port`, another core can run between the two calls, so be ready for none.
+- Tasks can share a ring through a port, as in `shared port Replay = Ring<Int> { open, append, finish, window_count, window, draw_batch, set_weight, set_capacity }`. Don't wait between counting and fetching, and always pass `fill`, since a port has no defaults. tests/producers.tests shows how. With a `locked port`, another core can run between the two calls, so be ready for none.
 
 ## Cost
 `open`, `append`, `finish`, `abandon` and `locate` take amortized time that's logarithmic in the number of episodes, and `set_shape` takes linear time. A step is stored once, however many windows hold it, but each episode keeps spare room. A full ring of 7 KB steps took 1.5 to 2.4 times their size, and 4 times with episodes of one step. bench/main.stet times a full ring of a million Ints, with 16 producers and windows of 32:
@@ -122,17 +146,30 @@ bench/weighted.stet times 1,000 rounds on a million Ints with windows of 32, eac
 | 10 | 0.6 µs | 2.0 µs | 1.1 µs | 0.8 s |
 | 1 | 1.8 µs | 2.9 µs | 1.7 µs | 1.3 s |
 
+`set_capacity` takes time for each episode, for each step that it evicts, and for each window whose weight is stored. It reserves nothing for a larger capacity. As with any eviction, an episode gives memory back once it's down to a quarter of the most steps that it held, so a small cut may free little of the ring's own. Stored weights are copied, so for a moment those that stay take twice their room. bench/capacity.stet times it on a full ring of a million Ints:
+
+| Steps in an episode | Down to 1,000 | With weights | Up to 2,000,000 | With weights |
+|-|-|-|-|-|
+| All of them | 12 ms | 21 ms | under 1 ms | 20 ms |
+| 1,000 | 24 ms | 24 ms | under 1 ms | 27 ms |
+| 10 | 36 ms | 56 ms | 5 ms | 60 ms |
+| 1 | 160 ms | 250 ms | 90 ms | 450 ms |
+
+With one weighted episode, going down to 1,000 steps took the ring from 50 MB to 0.1 MB.
+
 ## What's proved
 - Each index below `window_count()` gives a valid window, and each valid window has exactly one index, in the order above.
 - A window's real steps are consecutive stored steps of one episode, so none is evicted. The mask marks exactly those, and the rest hold the fill.
 - Whether a window is fetched by its index or by a kept handle, padding is only before a beginning that's still stored, or after the end of an episode that was passed to `finish`.
-- `append` stores its step at the end of its episode. It evicts only the oldest step, and only from a full ring, which never exceeds its capacity. No other call changes a step, and a call that fails changes nothing.
+- `append` stores its step at the end of its episode. It evicts only the oldest step, and only from a full ring, which never exceeds its capacity. No other call but `set_capacity` changes which steps are stored, and a call that fails changes nothing.
+- `set_capacity` evicts only the oldest steps, no more than it must, and returns their number. Each window whose steps all stay is still valid, and its handle gives the same steps and weight. Asking for the present capacity changes nothing.
+- `set_capacity` fails exactly when a new ring would refuse that capacity, or when a window's weight or the starting weight is above the new limit.
 - Positions never skip, even in an open episode whose steps have all been evicted. `size()` grows by one with each append until the ring is full.
 - A handle is reported evicted exactly when one of its steps is gone, and a step never comes back. Until then, whatever calls come between, `fetch` gives the very window that the handle was made for.
 - An episode stays open until it's finished or abandoned, and is never reopened or extended after that.
 - The total weight is the sum of the valid windows' weights. Each window owns exactly as many points as its weight, in index order, and no other point gives a handle.
 - A batch has as many draws as you asked for, unless the total is 0. Each is a true copy of a valid window, isn't evicted, and comes with that window's weight, which isn't 0.
-- A window takes the starting weight as it becomes valid. While it stays valid, even through a new shape, only `set_weight` on that very window changes its weight.
+- A window takes the starting weight as it becomes valid. While it stays valid, even through a new shape or capacity, only `set_weight` on that very window changes its weight.
 - A handle has a weight exactly when it names a valid window, so an evicted one has none. Every weight is from 0 to the limit, and setting one fails exactly when it's outside that range.
 - A duplicate has each of the original's episodes, with the same steps, status and weights, and `find_episode` finds it.
 - If two rings have different tags, neither finds anything by the other's handles, or accepts its episodes.
@@ -147,8 +184,10 @@ bench/weighted.stet times 1,000 rounds on a million Ints with windows of 32, eac
 ## What's only tested
 - The whole package agrees with a plain model (tests/model.tests).
 - Draws are independent and in proportion to the weights, a seed repeats them, and a failure gives the right weight and limit (tests/weights.tests).
-- Tasks can share a ring, and draw and set weights through it (tests/producers.tests).
+- A capacity that's refused gives the right failure (tests/capacity.tests).
+- Tasks can share a ring, and draw, set weights and change the capacity through it (tests/producers.tests).
 - With 64 times as many episodes, a call does less than twice the work on average, and so does `set_shape` for each episode. The same goes for weights, with tiny episodes or one that's 64 times as long (tests/work.tests).
+- A change of capacity takes linear work (tests/work.tests). Cutting a million weighted steps to a thousand takes a few seconds at most (test/capacity.sh), and leaves less than a tenth of the memory (test/memory.sh).
 - Nearly 2^63 windows take no memory while their weights don't change (tests/weights.tests), and the 1,000 rounds on one episode take a few seconds at most (test/million.sh).
 - An idle or slow episode gives back the memory of its evicted steps, weights give theirs back as their windows go, and a turnover of episodes doesn't add to a ring's memory (test/memory.sh).
 - The examples above print what they say (test/readme.sh). Another project can add the package, run them and make a release (slow/as-a-user.sh, which has to be run by hand).

@@ -16,7 +16,7 @@ cat ../notice
 grep -qF 'has 1 call of `panic`. ' ../notice
 
 echo "The README's examples print what their comments say."
-for heading in Start 'Drawing by weight'; do
+for heading in Start 'Drawing by weight' 'Changing the capacity'; do
   sed -n "/^## $heading\$/,/^## /p" "$package/README.md" |
     sed -n '/^```stet$/,/^```$/p' | grep -v '^```' > src/main.stet
   sed -n 's|.*Console.print.*  // ||p' src/main.stet > ../expected
