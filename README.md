@@ -160,7 +160,7 @@ With one weighted episode, going down to 1,000 steps took the ring from 50 MB to
 ## What's proved
 - Each index below `window_count()` gives a valid window, and each valid window has exactly one index, in the order above.
 - A window's real steps are consecutive stored steps of one episode, so none is evicted. The mask marks exactly those, and the rest hold the fill.
-- Whether a window is fetched by its index or by a kept handle, padding is only before a beginning that's still stored, or after the end of an episode that was passed to `finish`.
+- Padding is only before a beginning that's still stored, or after the end of an episode that was passed to `finish`. That holds for a window fetched by its index, and later by its handle.
 - `append` stores its step at the end of its episode. It evicts only the oldest step, and only from a full ring, which never exceeds its capacity. No other call but `set_capacity` changes which steps are stored, and a call that fails changes nothing.
 - `set_capacity` evicts only the oldest steps, no more than it must, and returns their number. Each window whose steps all stay is still valid, and its handle gives the same steps and weight. Asking for the present capacity changes nothing.
 - `set_capacity` fails exactly when a new ring would refuse that capacity, or when a window's weight or the starting weight is above the new limit.
@@ -168,15 +168,16 @@ With one weighted episode, going down to 1,000 steps took the ring from 50 MB to
 - A handle is reported evicted exactly when one of its steps is gone, and a step never comes back. Until then, whatever calls come between, `fetch` gives the very window that the handle was made for.
 - An episode stays open until it's finished or abandoned, and is never reopened or extended after that.
 - The total weight is the sum of the valid windows' weights. Each window owns exactly as many points as its weight, in index order, and no other point gives a handle.
-- A batch has as many draws as you asked for, unless the total is 0. Each is a true copy of a valid window, isn't evicted, and comes with that window's weight, which isn't 0.
+- A batch has as many draws as you asked for, unless the total is 0. Each is of a valid window, has the right step wherever its mask is true, and comes with that window's weight, which isn't 0.
 - A window takes the starting weight as it becomes valid. While it stays valid, even through a new shape or capacity, only `set_weight` on that very window changes its weight.
 - A handle has a weight exactly when it names a valid window, so an evicted one has none. Every weight is from 0 to the limit, and setting one fails exactly when it's outside that range.
 - A duplicate has each of the original's episodes, with the same steps, status and weights, and `find_episode` finds it.
-- If two rings have different tags, neither finds anything by the other's handles, or accepts its episodes.
+- If two rings drew different random tags, neither finds anything by the other's handles, or accepts its episodes.
 - Every call ends. No index is ever out of range, and no sum overflows. The only panic is for a ring that runs out of numbers.
 
 ## Where the proofs stop
-- **Types.** They're checked for a ring of Ints. Other types of step are only tested, though your release proves again the parts that keep indexes and sums in range, which takes a minute or so the first time.
+- **Types.** The proofs are for a ring of Ints, and other types of step are only tested. When you release your program, Stet proves for your own type that indexes and sums stay in range. That takes a minute or so the first time.
+- **Padding in a batch.** A window from `draw_batch` is padded only at its episode's true ends, like any other, but that's only tested.
 - **Tags.** That two rings' tags differ is left to chance, with one clash in 2^63 pairs. That each ring draws its own is only tested. If you replace `Random` with a provider that repeats itself, such as one that's seeded afresh for each ring, the tags are the same, and one ring's handle fetches another's steps with no warning. For samples that repeat, use `random.new(seed)` and leave `Random` alone.
 - **Running out of numbers.** This is checked at run time. A ring panics if it's asked for more than 2^56 episodes, or for more than 2^56 steps in one. That's two centuries at ten million calls a second, and is the one `panic` that `stet add` reports.
 - **Running out of memory.** No proof rules it out. Fetching a window allocates its full length, and one that's too long for memory stops the program. So does a batch that's too large, or a weight other than 1 in an episode with more windows than memory can hold weights for, which takes enormous padding.
@@ -186,9 +187,9 @@ With one weighted episode, going down to 1,000 steps took the ring from 50 MB to
 - Draws are independent and in proportion to the weights, a seed repeats them, and a failure gives the right weight and limit (tests/weights.tests).
 - A capacity that's refused gives the right failure (tests/capacity.tests).
 - Tasks can share a ring, and draw, set weights and change the capacity through it (tests/producers.tests).
-- With 64 times as many episodes, a call does less than twice the work on average, and so does `set_shape` for each episode. The same goes for weights, with tiny episodes or one that's 64 times as long (tests/work.tests).
+- With 64 times as many episodes, a call does less than twice the work on average. For `set_shape`, that's its work for each episode. The same holds with weights, and when one weighted episode is 64 times as long (tests/work.tests).
 - A change of capacity takes linear work (tests/work.tests). Cutting a million weighted steps to a thousand takes a few seconds at most (test/capacity.sh), and leaves less than a tenth of the memory (test/memory.sh).
-- Nearly 2^63 windows take no memory while their weights don't change (tests/weights.tests), and the 1,000 rounds on one episode take a few seconds at most (test/million.sh).
+- Nearly 2^63 windows take no memory while their weights don't change (tests/weights.tests), and the 1,000 rounds described under Cost, on one episode, take a few seconds at most (test/million.sh).
 - An idle or slow episode gives back the memory of its evicted steps, weights give theirs back as their windows go, and a turnover of episodes doesn't add to a ring's memory (test/memory.sh).
 - The examples above print what they say (test/readme.sh). Another project can add the package, run them and make a release (slow/as-a-user.sh, which has to be run by hand).
 
