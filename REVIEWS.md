@@ -30,3 +30,28 @@ README.md or NOTES.md names each of these, so none counts as a bug. The sizes ar
 
 ### What's called proved
 No claim says that a drawn window is padded only at true ends. In a scratch copy, I made each draw keep its first step and mask the rest as padding. `stet prove` still passed, and one test failed. The committed code draws correctly.
+
+## 2027-01-08, at abc014a
+**No bug found.** This review looked where the one above didn't, and that one's five points still stand.
+
+### What I tried
+- **Other builds.** The 60 tests that can run as optimized code, as JavaScript and as Wasm pass in all three.
+- **Releases.** Nine programs of a user's could be released. They included the README's `shared port`, a `locked port` with nearly every call, a generic helper, and programs that use only a few calls. slow/as-a-user.sh and `stet prove deps` pass too.
+- **Patterns meant to be slow,** at 16,384 steps and at a million: weighted episodes with no window, a starting weight that keeps changing, two episodes that swing between long and short, huge strides and windows, and draws among weights of 0. No append or draw took even three times as long in the larger ring.
+- **The same ring reached in two ways,** 20,000 times. One was made with its final settings, and the other was cut, reshaped and duplicated. All 305,720 draws agreed. Each was also a window that an index gives, with the same mask and fill, and 132,844 of them were padded.
+- **Seeds.** Batches from consecutive, negative and widely spaced seeds share no more pairs of draws than chance gives.
+- **Steps.** Frames of up to 6 MB work, in tasks too. A step with a `cleanup` has it run once, at the moment that it's evicted, by an append or by a cut.
+- **Getting around a handle's promise.** The compiler refused each try at copying a ring, forging a handle or an `EpisodeId`, or editing a stored step or the shape. 4,000 rings and duplicates all had different tags.
+
+### For the owner to decide
+Both are about spare room, and neither breaks a stated rule. The sizes are the process's resident memory, once it had been idle for some seconds.
+
+1. **A full ring can take more than README.md's "1.5 to 2.4 times" its steps,** which matters to someone who picks a capacity by that figure. I kept 100,000 steps of 1 KB, or 98 MiB. Producers joined one at a time, 200,000 appends apart, and all wrote at the same rate to episodes that stayed open. Then came 3 million more appends.
+
+   | Producers | Peak | At the end |
+   |-|-|-|
+   | 1 | 131 MiB | 130 MiB |
+   | 3 | 259 MiB | 259 MiB |
+   | 12 | 355 MiB | 300 MiB |
+
+2. **A ring keeps room for the most episodes that it ever held,** about 90 bytes each, and README.md doesn't say so. I filled a ring of a million Ints with episodes of one step, and then replaced them three times over with episodes of 1,000. It stayed at 107 MiB, where a ring that only ever had the long episodes took 20 MiB. Changing the capacity by one brought it down to 27 MiB. This only shows when steps are small and episodes were very short.
