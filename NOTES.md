@@ -1,7 +1,7 @@
 # Notes
 
 ## Open questions about the spec
-- **What if a larger capacity puts the weight limit below a weight that the ring has?** The limit falls as the capacity rises, and the ticket doesn't say. Taken as rule 11 has it: the change fails, gives the largest weight and the limit, and changes nothing. That goes for the starting weight too. Cutting the weights down would break rules 10 and 15, and keeping the old limit would let the total overflow.
+None.
 
 ## Rules that must always hold
 1. A window holds consecutive steps of one episode, just as I appended them.
