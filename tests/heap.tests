@@ -11,14 +11,19 @@ pub type Large = [F32; 256]
 
 pub const large: Large = [1.0; 256]
 
-// Runs `work` where `heap_used` can be read. The test fails if it goes over the limit.
+// Runs `work` where `heap_with` can be called. The test fails if it goes over the limit.
 pub fn metered<R: Copy + Owned, E: Copy>(work: concurrent fn() -> R fails E) -> R {
   tasks.isolated(limits: tasks.Limits { memory: heap_limit }, work)
 }
 
-// The bytes that this `metered` call holds now, which include a few kilobytes of its own.
-pub fn heap_used() -> Int {
-  heap_limit - (runtime.read(:memory_left) else panic("it's called inside `metered`"))
+fn heap_left() -> Int { runtime.read(:memory_left) else panic("it's called inside `metered`") }
+
+// The bytes that this `metered` call holds now, which include a few kilobytes of its own. It takes
+// the ring because that would otherwise be freed after its last use.
+pub fn heap_with<Step: Owned>(ring: Ring<Step>) -> Int {
+  used = heap_limit - heap_left()
+  expect used >= 8 * ring.size()
+  used
 }
 
 // Each step goes to one of `producers` at random, who finishes an episode at `episode_length`.
@@ -45,4 +50,24 @@ pub fn Producers.produce<Step: Owned + Copy>(
       episode = ring.open()
     }
   }
+}
+
+type Few = Int where 1 <= it <= 40
+type Scale = Int where 0 <= it <= 12
+
+// A drawn stretch of a ring's life. Its episodes have from one step to far more than a ring holds.
+pub data Phase { producers: Few, length_scale: Scale, hundreds_of_steps: Few, is_weighted: Bool }
+
+pub fn Phase.traffic(self) -> Traffic {
+  Traffic { producers: @producers, episode_length: 3.pow(@length_scale) }
+}
+
+pub fn Producers.play<Step: Owned + Copy>(
+  edit self,
+  edit ring: Ring<Step>,
+  step: Step,
+  phase: Phase,
+) {
+  ring.set_starting_weight(if phase.is_weighted { 2 } else { 1 })
+  @produce(edit ring, step, phase.traffic(), 100 * phase.hundreds_of_steps)
 }

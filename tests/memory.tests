@@ -1,7 +1,7 @@
 // A ring's memory follows what it holds now.
 
 import episodes { Ring, Shape }
-import ./heap { Large, Producers, Traffic, heap_used, large, metered }
+import ./heap { Large, Phase, Producers, Traffic, heap_with, large, metered }
 
 // The heap of a ring of open episodes once it's cut to `capacity`, `at_a_time` steps in each call,
 // and again after its producers have gone on.
@@ -15,9 +15,9 @@ fn heap_after_cuts(made_at: Int, capacity: Int, at_a_time: Int, traffic: Traffic
       expect ring.set_capacity(wanted) == excess
     }
 
-    at_first = heap_used()
+    at_first = heap_with(ring)
     producers.produce(edit ring, large, traffic, 24_000)
-    (at_first, heap_used())
+    (at_first, heap_with(ring))
   })
 }
 
@@ -27,4 +27,96 @@ test "a ring of open episodes that's cut takes about as much as one made at that
   cut = heap_after_cuts(8000, capacity, at_a_time, traffic)
   made = heap_after_cuts(capacity, capacity, at_a_time, traffic)
   expect cut.0 <= made.0 * 5 / 4 and cut.1 <= made.1 * 5 / 4
+}
+
+type Capacity = Int where 400 <= it <= 3000
+type Percent = Int where 25 <= it <= 99
+type Calls = Int where 1 <= it <= 30
+
+// Evicts `percent` of a full ring's steps, by this many calls in a row.
+data Cut { capacity: Capacity, percent: Percent, calls: Calls }
+
+fn Cut.capacity_after(self, calls: Int) -> Int {
+  @capacity - (@capacity * @percent * calls).ceil_div(100 * @calls)
+}
+
+fn expect_about_as_small(cut: Int, made: Int) { expect cut <= made * 5 / 4 + 4096 }
+
+// A ring that's made at the cut's last capacity is left as it is.
+fn heap_after_phases<Step: Owned + Copy>(
+  step: Step,
+  phases: [Phase],
+  cut: Cut,
+  made_at: Int,
+) -> Int {
+  metered(() => {
+    var ring = Ring<Step>.new(made_at, Shape(2, pad_before: 1)), producers = Producers()
+    producers.produce(edit ring, step, Traffic { producers: 1 }, cut.capacity)
+    for phase in phases { producers.play(edit ring, step, phase) }
+    for call in 1..=cut.calls { ring.set_capacity(min(cut.capacity_after(call), made_at)) }
+    heap_with(ring)
+  })
+}
+
+test "whatever a ring has been through, cutting a quarter leaves it about as small as a new one" (
+  phases: [Phase; 3],
+  cut: Cut,
+) {
+  smaller = cut.capacity_after(cut.calls)
+  expect_about_as_small(
+    heap_after_phases(0, phases, cut, cut.capacity),
+    heap_after_phases(0, phases, cut, smaller),
+  )
+
+  expect_about_as_small(
+    heap_after_phases([0; 32], phases, cut, cut.capacity),
+    heap_after_phases([0; 32], phases, cut, smaller),
+  )
+}
+
+// The most heap that a ring holds between rounds of appends, once it's been cut.
+fn heap_as_producers_go_on(phase: Phase, cut: Cut, made_at: Int) -> Int {
+  metered(() => {
+    var ring = Ring<[Int; 8]>.new(made_at, Shape(2, pad_before: 1)), producers = Producers()
+    producers.play(edit ring, [0; 8], phase)
+    producers.produce(edit ring, [0; 8], phase.traffic(), cut.capacity)
+    for call in 1..=cut.calls { ring.set_capacity(min(cut.capacity_after(call), made_at)) }
+    var most = 0
+    for _ in 0..100 {
+      producers.produce(edit ring, [0; 8], phase.traffic(), cut.capacity / 20)
+      most = max(most, heap_with(ring))
+    }
+
+    most
+  })
+}
+
+test "producers that go on as before don't bring a cut ring's size back" (phase: Phase, cut: Cut) {
+  expect_about_as_small(
+    heap_as_producers_go_on(phase, cut, cut.capacity),
+    heap_as_producers_go_on(phase, cut, cut.capacity_after(cut.calls)),
+  )
+}
+
+// Lowers the capacity by 5 at a time from 8,000, with 16 appends between the calls.
+fn heap_after_busy_cuts(made_at: Int, capacity: Int, traffic: Traffic) -> Int {
+  metered(() => {
+    var ring = Ring<[Int; 8]>.new(made_at, Shape(2)), producers = Producers()
+    producers.produce(edit ring, [0; 8], traffic, 8000)
+    for wanted in reverse capacity..8000 by 5 {
+      ring.set_capacity(min(wanted, made_at))
+      producers.produce(edit ring, [0; 8], traffic, 16)
+    }
+
+    heap_with(ring)
+  })
+}
+
+test "nor do producers that go on between small cuts" {
+  traffic = Traffic { producers: each(1, 2, 4) }
+  capacity = 100 * each(34..=42)
+  expect_about_as_small(
+    heap_after_busy_cuts(8000, capacity, traffic),
+    heap_after_busy_cuts(capacity, capacity, traffic),
+  )
 }

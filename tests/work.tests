@@ -158,3 +158,18 @@ test "a new capacity takes no work for the steps that stay, while weights haven'
   expect resizing_work(large, true, false, large + change)
     < 2 * resizing_work(small, true, false, small + change)
 }
+
+fn small_cuts_work_per_step(steps: Int, producers: Int) -> Int {
+  var ring = empty_ring(steps)
+  open = List.filled_by(producers, _ => ring.open())
+  for turn in 0..steps { ring.append(open[turn % producers], turn) }
+  mean_work(steps * 3 / 4, turn => {
+    ring.set_capacity(ring.capacity() - 1)
+    ring.append(open[turn / 8 % producers], turn)
+  })
+}
+
+test "over many small cuts, giving memory back takes work in proportion to the steps evicted" {
+  producers = each(1, 4)
+  expect small_cuts_work_per_step(large, producers) < 2 * small_cuts_work_per_step(small, producers)
+}
