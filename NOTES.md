@@ -19,6 +19,9 @@ None.
 13. A ring whose weights I never change spends no time or memory on each window. Any other gives that memory back as its windows go.
 14. A change of capacity evicts only the oldest steps, and no more of them than it must.
 15. Every window that stays valid through a change of capacity keeps its steps, its handle and its weight.
+16. Giving memory back never changes a step, a window, a handle or a weight.
+17. Once cuts in a row have evicted a quarter of a ring's steps, it takes at most a quarter more memory than one made at the new capacity and given the same steps, plus a few kilobytes. Producers that go on as before don't bring the old size back.
+18. Over many cuts, the time spent giving memory back is in proportion to the steps that they evict.
 
 ## Other rules
 - A step that no valid window reaches still takes up room until its turn to be evicted.

@@ -1,6 +1,7 @@
 // Keeps the newest steps of interleaved episodes. It knows nothing about windows.
 
 import clock
+import ./room { fit_map, room_for, set_room }
 import ./shape { Extent, Status }
 
 // A store numbers its episodes from 0 as they're opened, and never uses a number twice. The tag is
@@ -20,7 +21,9 @@ pub type Episode<Step: Owned> {
   status: Status = :open,
   pub readonly evicted: Size = 0,  // This is also the position of `steps[0]`.
   pub readonly steps: Deque<Step> = Deque(),
-  peak_size: Size = 0,  // The most steps that it has held since it last gave memory back.
+  // The most steps that it has held or reserved room for since it last shrank.
+  peak_size: Size = 0,
+  regrowths: u8 = 0,  // How many more times it will choose its own room, after a cut has shrunk it.
 } where evicted + steps.size <= 1 << 56
 
 // Inside a store an episode goes by its number, so that the tag takes no room for each step.
@@ -31,6 +34,7 @@ pub type Store<Step: Owned> {
   pub readonly episodes: Map<Size, Episode<Step>>,
   pub readonly arrivals: Deque<Size>,  // The episode of each stored step, oldest first.
   peak_size: Size,  // The most arrivals at any change of capacity since they last gave memory back.
+  peak_episodes: Size,  // The most episodes since their map last gave memory back.
 } where capacity >= 1
   claim @arrivals.size <= @capacity
   claim every number, _ in @episodes { number < @opened }
@@ -50,7 +54,15 @@ pub fn Store.new(capacity: Int) -> Store<Step> uses Random {
   claim result.capacity == capacity and result.size() == 0
   claim every id: EpisodeId { result.extent(id) is none }
 
-  Store { tag: new_tag(), capacity, opened: 0, episodes: Map(), arrivals: Deque(), peak_size: 0 }
+  Store {
+    tag: new_tag(),
+    capacity,
+    opened: 0,
+    episodes: Map(),
+    arrivals: Deque(),
+    peak_size: 0,
+    peak_episodes: 0,
+  }
 }
 
 pub fn Store.duplicate<Step: Owned + Copy>(self) -> Store<Step> uses Random {
@@ -109,6 +121,7 @@ pub fn Store.open(edit self) -> EpisodeId {
   id = @id(@opened)
   @opened += 1
   @episodes[id.number] = Episode {}
+  @peak_episodes = max(@peak_episodes, @episodes.size)
   id
 }
 
@@ -143,7 +156,7 @@ pub fn Store.append(edit self, id: EpisodeId, take step: Step) -> EpisodeId? fai
   if not @is_open(id) { fail NotOpen { episode: id } }
   victim = if @arrivals.size == @capacity { @arrivals.pop_front() } else { none }
   if victim is some(oldest) { evict_step(edit @episodes, oldest) }
-  @episodes[id.number].push(step)
+  @episodes[id.number].push(step, is_store_full: victim is not none)
   @arrivals.push_back(id.number)
   @id(try victim)
 }
@@ -188,11 +201,12 @@ pub fn Store.set_capacity(edit self, capacity: Int) -> Size {
   }
 
   @capacity = capacity
-  @episodes.shrink_to_fit()
+  fit_map(edit @episodes, edit @peak_episodes)
 
-  // This moves every arrival that's left, so it waits until enough have gone to pay for that.
-  if @arrivals.size <= @peak_size / 4 {
-    @arrivals.shrink_to_fit()
+  // This moves every step that's left, so it waits until enough have gone to pay for that.
+  if @peak_size - @size() > @size() / 8 {
+    for _, edit episode in @episodes { episode.shrink_after_cut() }
+    set_room(edit @arrivals, @arrivals.size)
     @peak_size = @arrivals.size
   }
 
@@ -207,10 +221,22 @@ fn evict_step<Step: Owned>(edit episodes: Map<Size, Episode<Step>>, number: Size
   if episode.steps.is_empty() and episode.status is not :open { _ = episodes.swap_remove(number) }
 }
 
-fn Episode.push(edit self, take step: Step) {
+fn Episode.push(edit self, take step: Step, is_store_full: Bool) {
   if @evicted + @steps.size == 1 << 56 { out_of_numbers() }
+  if @regrowths > 0 and @steps.size == @peak_size { @regrow(is_store_full) }
   @steps.push_back(step)
   @peak_size = max(@peak_size, @steps.size)
+}
+
+// Doubling would undo a cut. An episode's share of a full store mostly just wavers, so it first
+// grows by a tenth a few times. Then it takes the room that it would have had in a new store.
+fn Episode.regrow(edit self, is_store_full: Bool) {
+  require @regrowths > 0
+
+  @regrowths = if is_store_full { @regrowths - 1 } else { 0 }
+  needed = @steps.size + 1
+  @peak_size = if @regrowths > 0 { needed + needed / 10 } else { room_for(needed) }
+  set_room(edit @steps, @peak_size)
 }
 
 fn Episode.drop_first(edit self) {
@@ -220,10 +246,19 @@ fn Episode.drop_first(edit self) {
   @evicted += 1
 
   // Without this, each idle episode that once filled the store would keep that much memory.
-  if @steps.size <= @peak_size / 4 {
-    @steps.shrink_to_fit()
-    @peak_size = @steps.size
-  }
+  if @steps.size <= @peak_size / 4 { @shrink() }
+}
+
+fn Episode.shrink_after_cut(edit self) {
+  // One that has lost no step has the room that it would have in a store of any capacity.
+  if @evicted == 0 { return }
+  @shrink()
+  @regrowths = 4
+}
+
+fn Episode.shrink(edit self) {
+  set_room(edit @steps, @steps.size)
+  @peak_size = @steps.size
 }
 
 // This is the package's only panic. At ten million calls a second, it's two centuries away.

@@ -16,7 +16,9 @@ pub fn metered<R: Copy + Owned, E: Copy>(work: concurrent fn() -> R fails E) -> 
   tasks.isolated(limits: tasks.Limits { memory: heap_limit }, work)
 }
 
-fn heap_left() -> Int { runtime.read(:memory_left) else panic("it's called inside `metered`") }
+fn heap_left() -> Int {
+  runtime.read(:memory_left) else panic("it's called inside `metered`")
+}
 
 // The bytes that this `metered` call holds now, which include a few kilobytes of its own. It takes
 // the ring because that would otherwise be freed after its last use.

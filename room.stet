@@ -1,0 +1,39 @@
+// Gives back the spare room of deques and maps. Each doubles its room whenever it's full, so one
+// that's shrunk to just fit can soon be larger than if it had only ever grown.
+
+// The room that doubling from nothing gives this many items, which is a power of two.
+pub fn room_for(size: Int) -> Int {
+  require 0 <= size <= 1 << 56
+
+  if size == 0 { 0 } else { 1 << (size - 1).bit_width() }
+}
+
+// Moves the items to a new allocation that has this much room.
+pub fn set_room<Item: Owned>(edit items: Deque<Item>, room: Int) {
+  claim identical(items.items(), old items.items())
+
+  // `shrink_to_fit` makes two copies on its way, but `reserve` never leaves room for less than 4.
+  if room < 4 {
+    items.shrink_to_fit()
+    return
+  }
+
+  var moved = Deque<Item>()
+  moved.reserve(room)
+  while items.pop_front() is some(item) { moved.push_back(item) }
+  items = moved
+}
+
+// Leaves a map with the room that it would have if it had never been larger. `peak_size` is the
+// most entries that it has had since it was last moved.
+pub fn fit_map<Value: Owned>(edit map: Map<Size, Value>, edit peak_size: Size) {
+  claim every key: Size { identical(map.get(key), (old map).get(key)) }
+
+  room = room_for(map.size)
+  if room >= room_for(peak_size) { return }
+  var moved = Map<Size, Value>()
+  moved.reserve(room)
+  for key, value in take replace(edit map, Map()) { moved[key] = value }
+  map = moved
+  peak_size = map.size
+}
