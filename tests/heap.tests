@@ -73,3 +73,11 @@ pub fn Producers.play<Step: Owned + Copy>(
   ring.set_starting_weight(if phase.is_weighted { 2 } else { 1 })
   @produce(edit ring, step, phase.traffic(), 100 * phase.hundreds_of_steps)
 }
+
+// Runs `work` inside `metered`, and fails the test if the heap ever rises by more than `bytes`.
+pub fn rising_at_most<E>(bytes: Int, work: fn() fails E) fails E {
+  var ballast = List<u8>()
+  ballast.reserve_exact(heap_left() - bytes)
+  work()
+  expect ballast.is_empty()  // This use keeps the ballast until now.
+}

@@ -1,7 +1,7 @@
 // A ring's memory follows what it holds now.
 
 import episodes { Ring, Shape }
-import ./heap { Large, Phase, Producers, Traffic, heap_with, large, metered }
+import ./heap { Large, Phase, Producers, Traffic, heap_with, large, metered, rising_at_most }
 
 // The heap of a ring of open episodes once it's cut to `capacity`, `at_a_time` steps in each call,
 // and again after its producers have gone on.
@@ -119,4 +119,22 @@ test "nor do producers that go on between small cuts" {
     heap_after_busy_cuts(8000, capacity, traffic),
     heap_after_busy_cuts(capacity, capacity, traffic),
   )
+}
+
+fn add_episodes(edit ring: Ring<Int>, count: Int, length: Int) {
+  for _ in 0..count {
+    episode = ring.open()
+    for step in 0..length { ring.append(episode, step) }
+    ring.finish(episode)
+  }
+}
+
+test "cutting a tenth of many weighted episodes raises the memory by a tenth at most" {
+  metered(() => {
+    var ring = Ring<Int>.new(100_000, Shape(32))
+    ring.set_starting_weight(2)
+    add_episodes(edit ring, 100, 1000)
+    rising_at_most(heap_with(ring) / 10, () => expect ring.set_capacity(90_000) == 10_000)
+    expect ring.window_count() == 87_210 and ring.total_weight() == 174_420
+  })
 }
