@@ -36,6 +36,9 @@ pub type Producers { open: List<EpisodeId> = [], rng: random.Rng }
 
 pub fn Producers.new() -> Producers { Producers { rng: random.new(1) } }
 
+// How many episodes they've opened.
+pub fn Producers.opened(self) -> Int { @open.map(episode => episode.number + 1).max() else 0 }
+
 pub fn Producers.produce<Step: Owned + Copy>(
   edit self,
   edit ring: Ring<Step>,

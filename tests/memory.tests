@@ -138,3 +138,65 @@ test "cutting a tenth of many weighted episodes raises the memory by a tenth at 
     expect ring.window_count() == 87_210 and ring.total_weight() == 174_420
   })
 }
+
+// How many steps each of the ring's episodes has.
+fn episode_sizes<Step: Owned>(ring: Ring<Step>, producers: Producers) -> List<Int> {
+  var sizes = List<Int>()
+  for number in 0..producers.opened() {
+    if ring.find_episode(number) is some(episode) and ring.extent(episode) is some(extent) {
+      sizes.push(extent.end - extent.first)
+    }
+  }
+
+  sizes
+}
+
+// What README.md says that a change to this capacity may need. Each step here has one window.
+fn need_of_cut<Step: Owned + Copy>(
+  ring: Ring<Step>,
+  producers: Producers,
+  capacity: Int,
+  step_size: Int,
+) -> Int {
+  var twin = ring.duplicate()
+  twin.set_capacity(capacity)
+  sizes = episode_sizes(twin, producers)
+  (sizes.max() else 0) * (step_size + 48) + 16 * twin.size() + 300 * sizes.size + 1024
+}
+
+type AnyCapacity = Int where 1 <= it <= 4000
+
+fn expect_frugal_cuts<Step: Owned + Copy>(
+  step: Step,
+  step_size: Int,
+  made_at: Int,
+  turns: [(Phase, AnyCapacity)],
+) {
+  metered(() => {
+    var ring = Ring<Step>.new(made_at, Shape(2, pad_before: 1)), producers = Producers()
+    for (phase, capacity) in turns {
+      producers.play(edit ring, step, phase)
+      need = need_of_cut(ring, producers, capacity, step_size)
+      rising_at_most(need, () => _ = ring.set_capacity(capacity))
+    }
+  })
+}
+
+test "a new capacity copies only what stays of one episode at a time" (
+  made_at: Capacity,
+  turns: [(Phase, AnyCapacity); 3],
+) {
+  expect_frugal_cuts(0, 8, made_at, turns)
+  expect_frugal_cuts([0; 32], 256, made_at, turns)
+}
+
+test "a deep cut copies none of the steps or episodes that it goes on to evict" {
+  phase = Phase {
+    producers: 1,
+    length_scale: each(0, 12),
+    hundreds_of_steps: 40,
+    is_weighted: each(false, true),
+  }
+
+  expect_frugal_cuts([0; 32], 256, 4000, [(phase, 10)])
+}
