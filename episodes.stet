@@ -181,8 +181,11 @@ pub fn Ring.set_capacity(edit self, capacity: Int) -> ignorable Size
   evicted = @store.set_capacity(capacity)
   @numbering = renumbered(@numbering, @store, @shape)
   proof numbering_can_be_weighed(@numbering, @store, @shape)
-  rows = trimmed_rows(@weights, @store, @shape)
-  @weights = Weights(limit, @weights.starting, rows, @numbering)
+  @weights.follow_new_capacity(
+    limit,
+    @numbering,
+    number => ranks_in(@store.extent(@store.id(number)), @shape),
+  )
   evicted
 }
 

@@ -123,6 +123,20 @@ pub fn Row.slide(edit self, ranks: Ranks, fresh: Int) {
   @ranks = ranks
 }
 
+// Takes a new limit, and keeps only the windows in `ranks`, with no room for those that have gone.
+pub fn Row.trim(edit self, ranks: Ranks, limit: Int) {
+  proved require can_weigh(ranks.count(), limit)
+  proved require every rank: Int { (@get(rank) else 1) <= limit }
+  claim @ranks == ranks and @limit == limit
+  claim every rank in ranks.first..ranks.end { @get(rank) == ((old self).get(rank) else 1) }
+
+  if ranks == @ranks and @base == ranks.first {
+    @limit = limit
+  } else {
+    self = Row(ranks, limit, rank => @get(rank) else 1)
+  }
+}
+
 // The sum of the weights before this rank.
 pub spec fn Row.first_point(self, rank: Int) -> Int { prefix(@tally.counts, rank - @base) }
 

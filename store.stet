@@ -155,7 +155,7 @@ pub fn Store.append(edit self, id: EpisodeId, take step: Step) -> EpisodeId? fai
 
   if not @is_open(id) { fail NotOpen { episode: id } }
   victim = if @arrivals.size == @capacity { @arrivals.pop_front() } else { none }
-  if victim is some(oldest) { evict_step(edit @episodes, oldest) }
+  if victim is some(oldest) { evict_step(edit @episodes, oldest, may_shrink: true) }
   @episodes[id.number].push(step, is_store_full: victim is not none)
   @arrivals.push_back(id.number)
   @id(try victim)
@@ -196,16 +196,26 @@ pub fn Store.set_capacity(edit self, capacity: Int) -> Size {
       has_lost(old @episodes, @episodes, number, arrivals[..done].count_of(number))
     }
 
-    evict_step(edit @episodes, @arrivals[0])
+    // Shrinking now would copy steps that are about to go.
+    evict_step(edit @episodes, @arrivals[0], may_shrink: false)
     @arrivals.pop_front()
   }
 
   @capacity = capacity
   fit_map(edit @episodes, edit @peak_episodes)
 
-  // This moves every step that's left, so it waits until enough have gone to pay for that.
-  if @peak_size - @size() > @size() / 8 {
-    for _, edit episode in @episodes { episode.shrink_after_cut() }
+  // Moving every step that's left waits until enough have gone to pay for that.
+  is_due = @peak_size - @size() > @size() / 8
+  for _, edit episode in @episodes {
+    // One that has lost no step has the room that it would have in a store of any capacity.
+    if is_due and episode.evicted > 0 {
+      episode.shrink_after_cut()
+    } else {
+      episode.shrink_if_sparse()
+    }
+  }
+
+  if is_due {
     set_room(edit @arrivals, @arrivals.size)
     @peak_size = @arrivals.size
   }
@@ -213,11 +223,16 @@ pub fn Store.set_capacity(edit self, capacity: Int) -> Size {
   excess
 }
 
-fn evict_step<Step: Owned>(edit episodes: Map<Size, Episode<Step>>, number: Size) {
+fn evict_step<Step: Owned>(
+  edit episodes: Map<Size, Episode<Step>>,
+  number: Size,
+  may_shrink: Bool,
+) {
   proved require stored_steps(episodes, number).size > 0
 
   edit episode = episodes[number]
   episode.drop_first()
+  if may_shrink { episode.shrink_if_sparse() }
   if episode.steps.is_empty() and episode.status is not :open { _ = episodes.swap_remove(number) }
 }
 
@@ -244,14 +259,14 @@ fn Episode.drop_first(edit self) {
 
   _ = @steps.pop_front()
   @evicted += 1
+}
 
-  // Without this, each idle episode that once filled the store would keep that much memory.
+// Without this, each idle episode that once filled the store would keep that much memory.
+fn Episode.shrink_if_sparse(edit self) {
   if @steps.size <= @peak_size / 4 { @shrink() }
 }
 
 fn Episode.shrink_after_cut(edit self) {
-  // One that has lost no step has the room that it would have in a store of any capacity.
-  if @evicted == 0 { return }
   @shrink()
   @regrowths = 4
 }

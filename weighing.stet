@@ -247,49 +247,6 @@ fn recut_weight(
   }
 }
 
-// Works out the rows for a store whose capacity has changed, which can only have lost windows.
-fn trimmed_rows<Step: Owned>(weights: Weights, store: Store<Step>, shape: Shape) -> Map<Size, Row> {
-  proved require can_number(store, shape)
-  proved require every number: Size {
-    every rank: Int {
-      weights.get(number, rank) <= limit_for(store.capacity, shape)
-    }
-  }
-
-  claim have_limit(result, limit_for(store.capacity, shape))
-    and has_right_ranks(result, store, shape)
-  claim every number: Size { is_trimmed(result, weights, number, store, shape) }
-
-  limit = limit_for(store.capacity, shape)
-  var rows = Map<Size, Row>()
-  for number, _ in weights.rows {
-    invariant have_limit(rows, limit) and has_right_ranks(rows, store, shape)
-    invariant every done: Size {
-      if _rest.has(done) {
-        not rows.has(done)
-      } else {
-        is_trimmed(rows, weights, done, store, shape)
-      }
-    }
-
-    proof episode_can_be_weighed(number, store, shape)
-    ranks = ranks_in(store.extent(store.id(number)), shape)
-    if ranks.count() > 0 { rows[number] = trimmed_row(weights, number, ranks, limit) }
-  }
-
-  rows
-}
-
-// This isn't generic, so its guards are proved once. In `trimmed_rows`, a user's release failed.
-fn trimmed_row(weights: Weights, number: Size, ranks: Ranks, limit: Int) -> Row {
-  proved require can_weigh(ranks.count(), limit)
-  proved require every rank: Int { weights.get(number, rank) <= limit }
-  claim result.ranks == ranks and result.limit == limit
-  claim every rank in ranks.first..ranks.end { result.get(rank) == weights.get(number, rank) }
-
-  Row(ranks, limit, rank => weights.get(number, rank))
-}
-
 // Each valid window has the weight that it had, or the starting weight if it wasn't valid before.
 pub spec fn Ring.carries_weights(self, before: Ring<Step>) -> Bool {
   every handle: Handle {

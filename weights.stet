@@ -3,6 +3,7 @@
 part proofs/weight_totals
 
 import ./numbering { Numbering }
+import ./room { fit_map }
 import ./row { Row, can_weigh, ones_add_up, points_are_in_a_row }
 import ./shape { Ranks }
 import ./tally { Tally, prefix, prefix_grows, sum_fits }
@@ -18,7 +19,7 @@ pub type Weights {
 } where 0 <= starting <= limit
   claim have_limit(@rows, @limit)
   claim @totals is not none or @rows.is_empty()
-  claim every pub method { @limit == old @limit }
+  claim every pub method except [follow_new_capacity] { @limit == old @limit }
   claim every pub method except [set_starting] { @starting == old @starting }
 
 pub fn Weights.new(
@@ -174,6 +175,24 @@ pub fn Weights.follow_recount(edit self, episode: Size, ranks: Ranks, numbering:
   @retotal(episode, numbering)
 }
 
+// Catches up with a new capacity, which gives a new limit and can only have taken windows away.
+// The rows change in place, so that at most one of them is ever held twice.
+pub fn Weights.follow_new_capacity(
+  edit self,
+  limit: Int,
+  numbering: Numbering,
+  ranks_of: pure fn(Size) -> Ranks,
+) {
+  require @starting <= limit
+
+  for episode, edit row in @rows { row.trim(ranks_of(episode), limit) }
+  @rows.retain((_, row) => row.ranks.count() > 0)
+  fit_map(edit @rows, edit @peak_size)
+  @limit = limit
+  proof totals_fit(@rows, @limit, numbering)
+  @totals = totals_of(@rows, numbering)
+}
+
 fn Weights.retotal(edit self, episode: Size, numbering: Numbering) {
   proved require @follows_except(episode, numbering) and rows_fit(@rows, @limit, numbering)
   proved require numbering.episodes.has(episode)
@@ -194,10 +213,7 @@ fn Weights.remove_row(edit self, episode: Size) {
   }
 
   if @rows.swap_remove(episode) is none { return }
-  if @rows.size < @peak_size / 4 {
-    @rows.shrink_to_fit()
-    @peak_size = @rows.size
-  }
+  if @rows.size < @peak_size / 4 { fit_map(edit @rows, edit @peak_size) }
 }
 
 fn totals_of(rows: Map<Size, Row>, numbering: Numbering) -> Tally? {

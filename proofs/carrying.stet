@@ -82,18 +82,3 @@ spec fn is_recut<Step: Owned>(
     }
   }
 }
-
-// `rows` gives each of this episode's windows the weight that it has in `weights`.
-spec fn is_trimmed<Step: Owned>(
-  rows: Map<Size, Row>,
-  weights: Weights,
-  number: Size,
-  store: Store<Step>,
-  shape: Shape,
-) -> Bool {
-  every rank: Int {
-    if ranks_of(number, store, shape).has(rank) {
-      (rows.get(number)?.get(rank) else 1) == weights.get(number, rank)
-    }
-  }
-}
