@@ -200,3 +200,17 @@ test "a deep cut copies none of the steps or episodes that it goes on to evict" 
 
   expect_frugal_cuts([0; 32], 256, 4000, [(phase, 10)])
 }
+
+fn heap_after_long_episodes(short_episodes: Int) -> Int {
+  metered(() => {
+    var ring = Ring<Int>.new(20_000, Shape(1))
+    add_episodes(edit ring, short_episodes, 1)
+    add_episodes(edit ring, 60, 1000)
+    expect ring.window_count() == 20_000
+    heap_with(ring)
+  })
+}
+
+test "a ring gives back the room of many short episodes once long ones have replaced them" {
+  expect heap_after_long_episodes(20_000) <= heap_after_long_episodes(0) * 3 / 2
+}
