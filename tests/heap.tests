@@ -57,6 +57,10 @@ pub fn Producers.produce<Step: Owned + Copy>(
   }
 }
 
+pub fn Producers.finish<Step: Owned>(edit self, edit ring: Ring<Step>) {
+  for episode in @open.take() { ring.finish(episode) }
+}
+
 type Few = Int where 1 <= it <= 40
 type Scale = Int where 0 <= it <= 12
 

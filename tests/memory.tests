@@ -214,3 +214,31 @@ fn heap_after_long_episodes(short_episodes: Int) -> Int {
 test "a ring gives back the room of many short episodes once long ones have replaced them" {
   expect heap_after_long_episodes(20_000) <= heap_after_long_episodes(0) * 3 / 2
 }
+
+type Crowd = Int where 0 <= it <= 3000
+
+// The heap once one long episode has replaced these phases' steps, and then a crowd of episodes
+// have been opened together and abandoned. With no crowd, nothing is opened after the phases.
+fn heap_after_forgetting(capacity: Int, phases: [Phase], crowd: Int) -> Int {
+  metered(() => {
+    var ring = Ring<Int>.new(capacity, Shape(2, pad_before: 1)), producers = Producers()
+    long = ring.open()
+    for phase in phases { producers.play(edit ring, 0, phase) }
+    producers.finish(edit ring)
+    ring.set_starting_weight(1)
+    for step in 0..capacity { ring.append(long, step) }
+    empty = List.filled_by(crowd, _ => ring.open())
+    for episode in take empty { ring.abandon(episode) }
+    ring.append(long, 0)
+    heap_with(ring)
+  })
+}
+
+test "however its episodes came to be forgotten, a ring keeps no room for them" (
+  capacity: Capacity,
+  phases: [Phase; 3],
+  crowd: Crowd?,
+) {
+  expect heap_after_forgetting(capacity, phases, crowd else 0)
+    <= heap_after_forgetting(capacity, [], 0) + 4096
+}
