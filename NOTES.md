@@ -23,6 +23,7 @@ None.
 17. Once cuts in a row have evicted a quarter of a ring's steps, it takes at most a quarter more memory than one made at the new capacity and given the same steps, plus a few kilobytes. Producers that go on as before don't bring the old size back.
 18. Over many cuts, the time spent giving memory back is in proportion to the steps that they evict.
 19. For a moment, a cut may hold a second copy of what stays of one episode, and a little for each step and episode, but never of all the episodes' steps or weights.
+20. The room for forgotten episodes comes back as I go on opening or appending, with no special call.
 
 ## Other rules
 - A step that no valid window reaches still takes up room until its turn to be evicted.

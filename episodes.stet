@@ -223,13 +223,7 @@ pub fn Ring.open(edit self) -> EpisodeId {
   claim (old self).extent(result) is none and @store.owns(result)
   claim @extent(result) == Extent { first: 0, end: 0, status: :open }
 
-  // Forgotten episodes are dropped once they outnumber the rest, which spreads the cost thinly.
-  if @numbering.episodes.size > 2 * @store.episodes.size {
-    @numbering = renumbered(@numbering, @store, @shape)
-    proof numbering_can_be_weighed(@numbering, @store, @shape)
-    @weights.follow_renumbering(@numbering)
-  }
-
+  @drop_forgotten_episodes()
   episode = @store.open()
   @weights.add_episode(episode.number, edit @numbering)
   episode
@@ -267,6 +261,16 @@ pub fn Ring.append(edit self, episode: EpisodeId, take step: Step) fails NotOpen
   }
 
   recount(edit @numbering, edit @weights, episode, @store, @shape)
+  @drop_forgotten_episodes()
+}
+
+// The numbering and the weights drop them once they outnumber the rest, which spreads the cost.
+fn Ring.drop_forgotten_episodes(edit self) {
+  if @numbering.episodes.size > 2 * @store.episodes.size {
+    @numbering = renumbered(@numbering, @store, @shape)
+    proof numbering_can_be_weighed(@numbering, @store, @shape)
+    @weights.follow_renumbering(@numbering)
+  }
 }
 
 // Closes an episode that has reached its true end, which may then be padded.

@@ -37,3 +37,10 @@ pub fn fit_map<Value: Owned>(edit map: Map<Size, Value>, edit peak_size: Size) {
   map = moved
   peak_size = map.size
 }
+
+// Waiting until three quarters of a map's entries have gone spreads the cost of moving it thinly.
+pub fn fit_map_if_sparse<Value: Owned>(edit map: Map<Size, Value>, edit peak_size: Size) {
+  claim every key: Size { identical(map.get(key), (old map).get(key)) }
+
+  if map.size < peak_size / 4 { fit_map(edit map, edit peak_size) }
+}

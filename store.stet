@@ -1,7 +1,7 @@
 // Keeps the newest steps of interleaved episodes. It knows nothing about windows.
 
 import clock
-import ./room { fit_map, room_for, set_room }
+import ./room { fit_map, fit_map_if_sparse, room_for, set_room }
 import ./shape { Extent, Status }
 
 // A store numbers its episodes from 0 as they're opened, and never uses a number twice. The tag is
@@ -155,7 +155,11 @@ pub fn Store.append(edit self, id: EpisodeId, take step: Step) -> EpisodeId? fai
 
   if not @is_open(id) { fail NotOpen { episode: id } }
   victim = if @arrivals.size == @capacity { @arrivals.pop_front() } else { none }
-  if victim is some(oldest) { evict_step(edit @episodes, oldest, may_shrink: true) }
+  if victim is some(oldest) {
+    evict_step(edit @episodes, oldest, may_shrink: true)
+    fit_map_if_sparse(edit @episodes, edit @peak_episodes)
+  }
+
   @episodes[id.number].push(step, is_store_full: victim is not none)
   @arrivals.push_back(id.number)
   @id(try victim)
@@ -175,6 +179,7 @@ pub fn Store.close(edit self, id: EpisodeId, status: Status) fails NotOpen {
   edit episode = @episodes[id.number]
   episode.status = status
   if episode.steps.is_empty() { _ = @episodes.swap_remove(id.number) }
+  fit_map_if_sparse(edit @episodes, edit @peak_episodes)
 }
 
 // Evicts the oldest steps until the rest fit, and returns how many that was.

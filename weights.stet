@@ -3,7 +3,7 @@
 part proofs/weight_totals
 
 import ./numbering { Numbering }
-import ./room { fit_map }
+import ./room { fit_map, fit_map_if_sparse }
 import ./row { Row, can_weigh, ones_add_up, points_are_in_a_row }
 import ./shape { Ranks }
 import ./tally { Tally, prefix, prefix_grows, sum_fits }
@@ -213,7 +213,7 @@ fn Weights.remove_row(edit self, episode: Size) {
   }
 
   if @rows.swap_remove(episode) is none { return }
-  if @rows.size < @peak_size / 4 { fit_map(edit @rows, edit @peak_size) }
+  fit_map_if_sparse(edit @rows, edit @peak_size)
 }
 
 fn totals_of(rows: Map<Size, Row>, numbering: Numbering) -> Tally? {
