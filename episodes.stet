@@ -181,6 +181,10 @@ pub fn Ring.set_capacity(edit self, capacity: Int) -> ignorable Size
   evicted = @store.set_capacity(capacity)
   @numbering = renumbered(@numbering, @store, @shape)
   proof numbering_can_be_weighed(@numbering, @store, @shape)
+  prove every number: Size { can_weigh(ranks_of(number, @store, @shape).count(), limit) } by {
+    episode_can_be_weighed(number, @store, @shape)
+  }
+
   @weights.follow_new_capacity(
     limit,
     @numbering,

@@ -27,20 +27,35 @@ pub fn set_room<Item: Owned>(edit items: Deque<Item>, room: Int) {
 // Leaves a map with the room that it would have if it had never been larger. `peak_size` is the
 // most entries that it has had since it was last moved.
 pub fn fit_map<Value: Owned>(edit map: Map<Size, Value>, edit peak_size: Size) {
-  claim every key: Size { identical(map.get(key), (old map).get(key)) }
+  claim has_same_entries(map, old map)
 
   room = room_for(map.size)
   if room >= room_for(peak_size) { return }
   var moved = Map<Size, Value>()
   moved.reserve(room)
-  for key, value in take replace(edit map, Map()) { moved[key] = value }
+  spec entries = SpecMap.of(map).entry_list()
+  spec var done = 0
+  for key, value in take replace(edit map, Map()) {
+    invariant done <= entries.size and identical(SpecMap.of(moved).entry_list(), entries[..done])
+
+    moved[key] = value
+    spec done += 1
+  }
+
   map = moved
   peak_size = map.size
 }
 
 // Waiting until three quarters of a map's entries have gone spreads the cost of moving it thinly.
 pub fn fit_map_if_sparse<Value: Owned>(edit map: Map<Size, Value>, edit peak_size: Size) {
-  claim every key: Size { identical(map.get(key), (old map).get(key)) }
+  claim has_same_entries(map, old map)
 
   if map.size < peak_size / 4 { fit_map(edit map, edit peak_size) }
+}
+
+pub spec fn has_same_entries<Value: Owned>(
+  map: Map<Size, Value>,
+  before: Map<Size, Value>,
+) -> Bool {
+  identical(SpecMap.of(map).entry_list(), SpecMap.of(before).entry_list())
 }

@@ -127,14 +127,20 @@ pub fn Row.slide(edit self, ranks: Ranks, fresh: Int) {
 pub fn Row.trim(edit self, ranks: Ranks, limit: Int) {
   proved require can_weigh(ranks.count(), limit)
   proved require every rank: Int { (@get(rank) else 1) <= limit }
-  claim @ranks == ranks and @limit == limit
-  claim every rank in ranks.first..ranks.end { @get(rank) == ((old self).get(rank) else 1) }
+  claim @is_trimmed(old self, ranks, limit)
 
   if ranks == @ranks and @base == ranks.first {
     @limit = limit
   } else {
     self = Row(ranks, limit, rank => @get(rank) else 1)
   }
+}
+
+// It has these ranks and this limit, and each of its windows weighs what it did.
+pub spec fn Row.is_trimmed(self, before: Row, ranks: Ranks, limit: Int) -> Bool {
+  @ranks == ranks
+    and @limit == limit
+    and every rank in ranks.first..ranks.end { @get(rank) == (before.get(rank) else 1) }
 }
 
 // The sum of the weights before this rank.

@@ -211,7 +211,23 @@ pub fn Store.set_capacity(edit self, capacity: Int) -> Size {
 
   // Moving every step that's left waits until enough have gone to pay for that.
   is_due = @peak_size - @size() > @size() / 8
-  for _, edit episode in @episodes {
+  shrink_episodes(edit @episodes, is_due)
+  if is_due {
+    set_room(edit @arrivals, @arrivals.size)
+    @peak_size = @arrivals.size
+  }
+
+  prove every number: Size {
+    has_lost(old @episodes, @episodes, number, arrivals[..excess].count_of(number))
+  }
+
+  excess
+}
+
+fn shrink_episodes<Step: Owned>(edit episodes: Map<Size, Episode<Step>>, is_due: Bool) {
+  claim every number: Size { is_kept(old episodes, episodes, number) }
+
+  for _, edit episode in episodes {
     // One that has lost no step has the room that it would have in a store of any capacity.
     if is_due and episode.evicted > 0 {
       episode.shrink_after_cut()
@@ -219,13 +235,6 @@ pub fn Store.set_capacity(edit self, capacity: Int) -> Size {
       episode.shrink_if_sparse()
     }
   }
-
-  if is_due {
-    set_room(edit @arrivals, @arrivals.size)
-    @peak_size = @arrivals.size
-  }
-
-  excess
 }
 
 fn evict_step<Step: Owned>(
@@ -252,6 +261,7 @@ fn Episode.push(edit self, take step: Step, is_store_full: Bool) {
 // grows by a tenth a few times. Then it takes the room that it would have had in a new store.
 fn Episode.regrow(edit self, is_store_full: Bool) {
   require @regrowths > 0
+  claim @holds_the_same(old self)
 
   @regrowths = if is_store_full { @regrowths - 1 } else { 0 }
   needed = @steps.size + 1
@@ -268,10 +278,14 @@ fn Episode.drop_first(edit self) {
 
 // Without this, each idle episode that once filled the store would keep that much memory.
 fn Episode.shrink_if_sparse(edit self) {
+  claim @holds_the_same(old self)
+
   if @steps.size <= @peak_size / 4 { @shrink() }
 }
 
 fn Episode.shrink_after_cut(edit self) {
+  claim @holds_the_same(old self)
+
   @shrink()
   @regrowths = 4
 }
@@ -355,6 +369,22 @@ spec fn has_lost<Step: Owned>(
     and now.evicted == was.evicted + count
     and now.steps.size == was.steps.size - count
     and every at, step in now.steps.items() { identical(step, was.steps.items()[at + count]) }
+}
+
+// This episode differs only in its room.
+spec fn is_kept<Step: Owned>(
+  before: Map<Size, Episode<Step>>,
+  after: Map<Size, Episode<Step>>,
+  number: Size,
+) -> Bool {
+  was = before.get(number) else return not after.has(number)
+  after.get(number) is some(now) and now.holds_the_same(was)
+}
+
+spec fn Episode.holds_the_same(self, before: Episode<Step>) -> Bool {
+  @status == before.status
+    and @evicted == before.evicted
+    and identical(@steps.items(), before.steps.items())
 }
 
 // The episode has this status or has been forgotten, and no other episode changed.

@@ -184,8 +184,28 @@ pub fn Weights.follow_new_capacity(
   ranks_of: pure fn(Size) -> Ranks,
 ) {
   require @starting <= limit
+  proved require can_weigh(numbering.total(), limit)
+  proved require every episode: Size { can_weigh(ranks_of(episode).count(), limit) }
+  proved require every episode: Size {
+    every rank: Int { @get(episode, rank) <= limit }
+  }
 
-  for episode, edit row in @rows { row.trim(ranks_of(episode), limit) }
+  proved require every at, listed in numbering.episodes {
+    numbering.counts()[at] == ranks_of(listed).count()
+  }
+
+  claim @limit == limit and @follows(numbering)
+  claim every episode: Size {
+    if @rows.get(episode) is some(row) { row.ranks == ranks_of(episode) and row.ranks.count() > 0 }
+  }
+
+  claim every episode: Size {
+    every rank: Int {
+      if ranks_of(episode).has(rank) { @get(episode, rank) == (old self).get(episode, rank) }
+    }
+  }
+
+  trim_rows(edit @rows, limit, ranks_of)
   @rows.retain((_, row) => row.ranks.count() > 0)
   fit_map(edit @rows, edit @peak_size)
   @limit = limit
@@ -214,6 +234,23 @@ fn Weights.remove_row(edit self, episode: Size) {
 
   if @rows.swap_remove(episode) is none { return }
   fit_map_if_sparse(edit @rows, edit @peak_size)
+}
+
+fn trim_rows(edit rows: Map<Size, Row>, limit: Int, ranks_of: pure fn(Size) -> Ranks) {
+  proved require every episode: Size { can_weigh(ranks_of(episode).count(), limit) }
+  proved require every _, row in rows {
+    every rank: Int { (row.get(rank) else 1) <= limit }
+  }
+
+  claim every episode: Size {
+    if (old rows).get(episode) is some(was) {
+      rows.get(episode) is some(row) and row.is_trimmed(was, ranks_of(episode), limit)
+    } else {
+      not rows.has(episode)
+    }
+  }
+
+  for episode, edit row in rows { row.trim(ranks_of(episode), limit) }
 }
 
 fn totals_of(rows: Map<Size, Row>, numbering: Numbering) -> Tally? {
