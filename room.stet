@@ -18,9 +18,10 @@ pub fn set_room<Item: Owned>(edit items: Deque<Item>, room: Int) {
     return
   }
 
+  // A second call of `push_back` here would stop it from being inlined into each append.
   var moved = Deque<Item>()
   moved.reserve(room)
-  while items.pop_front() is some(item) { moved.push_back(item) }
+  while items.pop_back() is some(item) { moved.push_front(item) }
   items = moved
 }
 

@@ -246,15 +246,20 @@ fn evict_step<Step: Owned>(
 
   edit episode = episodes[number]
   episode.drop_first()
-  if may_shrink { episode.shrink_if_sparse() }
-  if episode.steps.is_empty() and episode.status is not :open { _ = episodes.swap_remove(number) }
+  if episode.steps.is_empty() and episode.status is not :open {
+    _ = episodes.swap_remove(number)
+  } else if may_shrink {
+    episode.shrink_if_sparse()
+  }
 }
 
 fn Episode.push(edit self, take step: Step, is_store_full: Bool) {
   if @evicted + @steps.size == 1 << 56 { out_of_numbers() }
-  if @regrowths > 0 and @steps.size == @peak_size { @regrow(is_store_full) }
+  if @steps.size >= @peak_size {
+    if @regrowths > 0 { @regrow(is_store_full) } else { @peak_size = @steps.size + 1 }
+  }
+
   @steps.push_back(step)
-  @peak_size = max(@peak_size, @steps.size)
 }
 
 // Doubling would undo a cut. An episode's share of a full store mostly just wavers, so it first
