@@ -170,3 +170,22 @@ test "a new capacity stores no weights for windows that have none stored, howeve
   expect ring.set_capacity(200) == 0 and ring.total_weight() == 100 * length
   expect ring.set_capacity(10) == 90 and ring.total_weight() == 10 * length
 }
+
+test "after a cut, a drawn window is padded only at its episode's true ends" (seed: Int) {
+  var ring = Ring<Int>.new(7, Shape(3, pad_before: 1, pad_after: 1))
+  a = add_episode(edit ring, [10, 20, 30, 40])
+  ring.finish(a)
+  add_episode(edit ring, [1, 2, 3])
+  expect ring.set_capacity(6) == 1
+
+  batch = ring.draw_batch(1000, seed, :constant(0))
+  drawn = Set.of(batch.draws.map(draw => (draw.window.steps, draw.window.mask)))
+  expected: List<(List<Int>, List<Bool>)> = [
+    ([20, 30, 40], [true, true, true]),
+    ([1, 2, 3], [true, true, true]),
+    ([30, 40, 0], [true, true, false]),
+    ([0, 1, 2], [false, true, true]),
+  ]
+
+  expect batch.draws.size == 1000 and drawn == Set.of(expected)
+}

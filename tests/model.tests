@@ -165,6 +165,19 @@ fn Pair.compare(edit self) {
 
   expect @ring.total_weight() == point and @ring.locate_point(point) is none
   expect @ring.starting_weight() == @model.starting_weight
+  @compare_draws()
+}
+
+// Each draw is one of the model's windows, padded just as that is.
+fn Pair.compare_draws(self) {
+  seed = @model.appended
+  with_edges = @ring.draw_batch(4, seed).draws
+  for at, draw in @ring.draw_batch(4, seed, :constant(padding)).draws {
+    cells = draw.window.steps
+    expect @model.weights.get(cells) == draw.weight and @seen.get(draw.window.handle) == draw.window
+    expect draw.window.mask == cells.map(cell => cell != padding)
+    expect with_edges[at].window == Window { ..draw.window, steps: with_edges_repeated(cells) }
+  }
 }
 
 fn with_edges_repeated(cells: [Int]) -> List<Int> {
