@@ -21,7 +21,12 @@ pub fn set_room<Item: Owned>(edit items: Deque<Item>, room: Int) {
   // A second call of `push_back` here would stop it from being inlined into each append.
   var moved = Deque<Item>()
   moved.reserve(room)
-  while items.pop_back() is some(item) { moved.push_front(item) }
+  while items.pop_back() is some(item) {
+    invariant identical(items.items() + moved.items(), old items.items())
+
+    moved.push_front(item)
+  }
+
   items = moved
 }
 
