@@ -75,6 +75,25 @@ pub spec fn owns_point(ring: Ring<Int>, index: Int, point: Int) -> Bool {
   0 <= point - weight_before(ring, index) < weight_at(ring, index)
 }
 
+// A draw's handle is one that an index gives, so what's proved of fetching it later holds here too.
+pub proof fn a_drawn_window_is_one_that_an_index_gives(
+  ring: Ring<Int>,
+  draw: Draw<Int>,
+  fill: Fill<Int>,
+) {
+  require ring.is_true_draw(draw, fill)
+  claim any index in 0..ring.window_count() { ring.locate(index) == draw.window.handle }
+
+  handle = draw.window.handle
+  every_valid_window_is_numbered(ring, handle.episode, handle.start)
+  prove draw.window.mask[handle.first - handle.start]
+    and draw.window.mask[handle.end - 1 - handle.start]
+  prove if handle.first > handle.start { not draw.window.mask[handle.first - 1 - handle.start] }
+  prove if handle.end < handle.start + handle.length {
+    not draw.window.mask[handle.end - handle.start]
+  }
+}
+
 // A ring finds nothing by another's handle or episode. That their tags differ is left to chance.
 pub proof fn no_ring_answers_for_another(
   ring: Ring<Int>,

@@ -138,11 +138,13 @@ fn Ring.draw_at<Step: Owned + Copy>(self, point: Int, fill: Fill<Step>) -> Draw<
   Draw { window: try @fetch(handle, fill), weight: try @weight(handle) }
 }
 
-// It's a true copy of a valid window, and comes with that window's weight, which isn't 0.
+// It's a true copy of a valid window, is padded only at its episode's true ends, and comes with
+// that window's weight, which isn't 0.
 pub spec fn Ring.is_true_draw(self, draw: Draw<Step>, fill: Fill<Step>) -> Bool {
   handle = draw.window.handle
   not @is_evicted(handle)
     and @is_true_copy(draw.window, fill)
+    and @pads_only_true_ends(draw.window)
     and @weight(handle) == draw.weight
     and draw.weight > 0
 }
