@@ -1,6 +1,6 @@
 // A ring's memory follows what it holds now.
 
-import episodes { Ring, Shape }
+import episodes { EpisodeId, Ring, Shape }
 import ./heap { Large, Phase, Producers, Traffic, heap_with, large, metered, rising_at_most }
 
 // The heap of a ring of open episodes once it's cut to `capacity`, `at_a_time` steps in each call,
@@ -112,7 +112,7 @@ fn heap_after_busy_cuts(made_at: Int, capacity: Int, traffic: Traffic) -> Int {
   })
 }
 
-test "nor do producers that go on between small cuts" {
+test "producers that go on between small cuts don't bring the size back" {
   traffic = Traffic { producers: each(1, 2, 4) }
   capacity = 100 * each(34..=42)
   expect_about_as_small(
@@ -241,4 +241,84 @@ test "however its episodes came to be forgotten, a ring keeps no room for them" 
 ) {
   expect heap_after_forgetting(capacity, phases, crowd else 0)
     <= heap_after_forgetting(capacity, [], 0) + 4096
+}
+
+// README.md's bound, less the part of it that's left for the allocator's rounding.
+fn most_heap(steps: Int, step_size: Int, episodes: Int, weighted_windows: Int? = none) -> Int {
+  weights = if weighted_windows is some(windows) { 160 * windows + 2000 * episodes } else { 0 }
+  (10 * (step_size + 16) * steps + 2000 * episodes + weights) * 85 / 100 + 8192
+}
+
+test "a ring whose producers join one at a time stays within the bound, at its peak too" {
+  metered(() => rising_at_most(most_heap(1000, 1024, episodes: 12), () => {
+    var ring = Ring<Large>.new(1000, Shape(32)), open = List<EpisodeId>()
+    for _ in 0..12 {
+      open.push(ring.open())
+      for turn in 0..2000 { ring.append(open[turn % open.size], large) }
+    }
+
+    for turn in 0..30_000 { ring.append(open[turn % open.size], large) }
+  }))
+}
+
+// Each in turn has 513 steps, which take room for 1,024, and then keeps just over a quarter of
+// them.
+test "a ring whose producers each keep the most room that they can stays within the bound" {
+  (producers, burst, kept) = (30, 383, 130)
+  capacity = burst + producers * kept
+  metered(() => rising_at_most(most_heap(capacity, 1024, producers), () => {
+    var ring = Ring<Large>.new(capacity, Shape(32))
+    open = List.filled_by(producers, _ => ring.open())
+    for busy in open {
+      for _ in 0..burst { ring.append(busy, large) }
+      for turn in 0..producers * kept { ring.append(open[turn / kept], large) }
+    }
+
+    // This shows that the bound isn't loose.
+    expect heap_with(ring) > 7 * 1024 * capacity
+  }))
+}
+
+test "a ring stays within the bound while its episodes dwindle and it gives their room back" {
+  metered(() => {
+    var ring = Ring<Int>.new(4105, Shape(1))
+    ring.set_starting_weight(2)
+    long = ring.open()
+    add_episodes(edit ring, 4105, 1)
+    ring.set_starting_weight(1)
+    for episodes in reverse 1..=4105 {
+      most = most_heap(4105, 8, episodes + 1, weighted_windows: episodes)
+      rising_at_most(most - heap_with(ring), () => ring.append(long, 0))
+    }
+  })
+}
+
+fn expect_bounded<Step: Owned + Copy>(
+  step: Step,
+  step_size: Int,
+  made_at: Int,
+  turns: [(Phase, AnyCapacity?)],
+) {
+  metered(() => {
+    var ring = Ring<Step>.new(made_at, Shape(2, pad_before: 1)), producers = Producers()
+    var was_weighted = false
+    for (phase, capacity) in turns {
+      ring.set_capacity(capacity else ring.capacity())
+      was_weighted = was_weighted or phase.is_weighted
+      for _ in 0..phase.hundreds_of_steps {
+        producers.play(edit ring, step, Phase { ..phase, hundreds_of_steps: 1 })
+        episodes = episode_sizes(ring, producers).size
+        windows = if was_weighted { some(ring.window_count()) } else { none }
+        expect heap_with(ring) <= most_heap(ring.size(), step_size, episodes, windows)
+      }
+    }
+  })
+}
+
+test "any ring stays within the bound, however its producers come and go" (
+  made_at: Capacity,
+  turns: [(Phase, AnyCapacity?); 4],
+) {
+  expect_bounded(0, 8, made_at, turns)
+  expect_bounded([0; 32], 256, made_at, turns)
 }
