@@ -322,3 +322,23 @@ test "any ring stays within the bound, however its producers come and go" (
   expect_bounded(0, 8, made_at, turns)
   expect_bounded([0; 32], 256, made_at, turns)
 }
+
+fn heap_after_turnover(made_at: Int, weight: Int, is_duplicated: Bool) -> Int {
+  metered(() => {
+    var ring = Ring<Int>.new(made_at, Shape(1))
+    ring.set_starting_weight(weight)
+    add_episodes(edit ring, 1000, 1)
+    if is_duplicated { ring = ring.duplicate() }
+    add_episodes(edit ring, 1000, 1)
+    ring.set_capacity(750)
+    heap_with(ring)
+  })
+}
+
+test "a duplicate that's cut is about as small as a new ring too" {
+  weight = each(1, 2)
+  expect_about_as_small(
+    heap_after_turnover(1000, weight, is_duplicated: true),
+    heap_after_turnover(750, weight, is_duplicated: false),
+  )
+}
