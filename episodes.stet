@@ -126,7 +126,12 @@ pub fn Ring.duplicate<Step: Owned + Copy>(self) -> Ring<Step> uses Random {
   claim result.shape == @shape and result.store.is_duplicate_of(@store)
 
   prove every number, _ in @store.episodes { @extent(@store.id(number)) is not none }
-  Ring { shape: @shape, store: @store.duplicate(), numbering: @numbering, weights: @weights }
+  Ring {
+    shape: @shape,
+    store: @store.duplicate(),
+    numbering: @numbering,
+    weights: @weights.duplicate(),
+  }
 }
 
 // Cuts the same steps into other windows, in time that's proportional to the number of episodes, or

@@ -30,6 +30,10 @@ pub fn set_room<Item: Owned>(edit items: Deque<Item>, room: Int) {
   items = moved
 }
 
+// The peak size to give a copy of a map. Its room isn't a power of two, and this has it moved at
+// the first chance.
+pub const unknown_peak: Size = 1 << 56
+
 // Leaves a map with the room that it would have if it had never been larger. `peak_size` is the
 // most entries that it has had since it was last moved.
 pub fn fit_map<Value: Owned>(edit map: Map<Size, Value>, edit peak_size: Size) {

@@ -1,7 +1,7 @@
 // Keeps the newest steps of interleaved episodes. It knows nothing about windows.
 
 import clock
-import ./room { fit_map, fit_map_if_sparse, room_for, set_room }
+import ./room { fit_map, fit_map_if_sparse, room_for, set_room, unknown_peak }
 import ./shape { Extent, Status }
 
 // A store numbers its episodes from 0 as they're opened, and never uses a number twice. The tag is
@@ -66,7 +66,7 @@ pub fn Store.new(capacity: Int) -> Store<Step> uses Random {
 }
 
 pub fn Store.duplicate<Step: Owned + Copy>(self) -> Store<Step> uses Random {
-  Store { ..self, tag: new_tag() }
+  Store { ..self, tag: new_tag(), peak_episodes: unknown_peak }
 }
 
 // Two stores share no state that could count them, so each draws its tag at random.
@@ -306,7 +306,7 @@ pub fn out_of_numbers() -> never {
 }
 
 pub spec fn Store.is_duplicate_of(self, original: Store<Step>) -> Bool {
-  identical(self, Store { ..original, tag: @tag })
+  identical(self, Store { ..original, tag: @tag, peak_episodes: @peak_episodes })
 }
 
 pub spec fn Store.has_same_steps(self, before: Store<Step>) -> Bool {

@@ -3,7 +3,7 @@
 part proofs/weight_totals
 
 import ./numbering { Numbering }
-import ./room { fit_map, fit_map_if_sparse }
+import ./room { fit_map, fit_map_if_sparse, unknown_peak }
 import ./row { Row, can_weigh, ones_add_up, points_are_in_a_row }
 import ./shape { Ranks }
 import ./tally { Tally, prefix, prefix_grows, sum_fits }
@@ -36,6 +36,8 @@ pub fn Weights.new(
   proof totals_fit(rows, limit, numbering)
   Weights { limit, starting, totals: totals_of(rows, numbering), peak_size: rows.size, rows }
 }
+
+pub fn Weights.duplicate(self) -> Weights { Weights { ..self, peak_size: unknown_peak } }
 
 pub fn Weights.set_starting(edit self, weight: Int) {
   require 0 <= weight <= @limit

@@ -57,6 +57,14 @@ pub fn Producers.produce<Step: Owned + Copy>(
   }
 }
 
+// Goes on with a duplicate in place of the ring.
+pub fn Producers.duplicate<Step: Owned + Copy>(edit self, edit ring: Ring<Step>) {
+  ring = ring.duplicate()
+  for edit episode in @open {
+    episode = ring.find_episode(episode.number) else panic("it's open")
+  }
+}
+
 pub fn Producers.finish<Step: Owned>(edit self, edit ring: Ring<Step>) {
   for episode in @open.take() { ring.finish(episode) }
 }

@@ -31,6 +31,7 @@ test "a ring of open episodes that's cut takes about as much as one made at that
 
 type Capacity = Int where 400 <= it <= 3000
 type Percent = Int where 25 <= it <= 99
+type PhaseIndex = Int where 0 <= it < 3
 type Calls = Int where 1 <= it <= 30
 
 // Evicts `percent` of a full ring's steps, by this many calls in a row.
@@ -48,11 +49,16 @@ fn heap_after_phases<Step: Owned + Copy>(
   phases: [Phase],
   cut: Cut,
   made_at: Int,
+  duplicated_before: PhaseIndex? = none,
 ) -> Int {
   metered(() => {
     var ring = Ring<Step>.new(made_at, Shape(2, pad_before: 1)), producers = Producers()
     producers.produce(edit ring, step, Traffic { producers: 1 }, cut.capacity)
-    for phase in phases { producers.play(edit ring, step, phase) }
+    for at, phase in phases {
+      if duplicated_before == at { producers.duplicate(edit ring) }
+      producers.play(edit ring, step, phase)
+    }
+
     for call in 1..=cut.calls { ring.set_capacity(min(cut.capacity_after(call), made_at)) }
     heap_with(ring)
   })
@@ -61,15 +67,16 @@ fn heap_after_phases<Step: Owned + Copy>(
 test "whatever a ring has been through, cutting a quarter leaves it about as small as a new one" (
   phases: [Phase; 3],
   cut: Cut,
+  duplicated_before: PhaseIndex?,
 ) {
   smaller = cut.capacity_after(cut.calls)
   expect_about_as_small(
-    heap_after_phases(0, phases, cut, cut.capacity),
+    heap_after_phases(0, phases, cut, cut.capacity, duplicated_before),
     heap_after_phases(0, phases, cut, smaller),
   )
 
   expect_about_as_small(
-    heap_after_phases([0; 32], phases, cut, cut.capacity),
+    heap_after_phases([0; 32], phases, cut, cut.capacity, duplicated_before),
     heap_after_phases([0; 32], phases, cut, smaller),
   )
 }
