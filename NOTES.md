@@ -24,8 +24,11 @@ None.
 18. Over many cuts, the time spent giving memory back is in proportion to the steps that they evict.
 19. For a moment, a cut may hold a second copy of what stays of one episode, and a little for each step and episode, but never of all the episodes' steps or weights.
 20. The room for forgotten episodes comes back as I go on opening or appending, with no special call.
+21. A ring's memory follows what it holds now, within the bounds that README.md gives.
+22. A drawn window is padded only at its episode's true beginning or end.
 
 ## Other rules
+- Under rule 17, two weighted rings give room back at different moments as producers go on, so from then on they're compared at their largest.
 - A step that no valid window reaches still takes up room until its turn to be evicted.
 - An episode may be finished or abandoned with no steps, and is then forgotten at once.
 - Two handles are equal when they name the same positions of the same episode, even under different strides.

@@ -76,6 +76,8 @@ fn main() {
 
 A larger capacity lowers `weight_limit()`. If a window's weight or the starting weight would be above the new limit, the call fails with `WeightTooLarge` and changes nothing. Lower those weights, and then try again.
 
+A cut gives memory back, but first needs some for a moment. **A ring of one long episode needs the most,** since all that stays of it is held twice. See Memory, below, before you cut on a machine that's nearly full.
+
 ## Calls
 | Call | What it does |
 |-|-|
@@ -123,7 +125,7 @@ Windows are numbered in the order that their episodes were opened, and then by t
 - Tasks can share a ring through a port, as in `shared port Replay = Ring<Int> { open, append, finish, window_count, window, draw_batch, set_weight, set_capacity }`. Don't wait between counting and fetching, and always pass `fill`, since a port has no defaults. tests/producers.tests shows how. With a `locked port`, another core can run between the two calls, so be ready for none.
 
 ## Cost
-`open`, `append`, `finish`, `abandon` and `locate` take amortized time that's logarithmic in the number of episodes, and `set_shape` takes linear time. A step is stored once, however many windows hold it, but each episode keeps spare room. A full ring of 7 KB steps took 1.5 to 2.4 times their size, and 4 times with episodes of one step. bench/main.stet times a full ring of a million Ints, with 16 producers and windows of 32:
+`open`, `append`, `finish`, `abandon` and `locate` take amortized time that's logarithmic in the number of episodes, and `set_shape` takes linear time. bench/main.stet times a full ring of a million Ints, with 16 producers and windows of 32:
 
 | Steps in an episode | An append | A random window |
 |-|-|-|
@@ -135,7 +137,6 @@ A ring whose weights you never change stores none and spends no time on each win
 - `weight`, `set_weight` and `locate_point` take amortized time that's logarithmic in the numbers of episodes and windows. So does each draw, besides copying its window. The total, the limit and the starting weight take constant time.
 - An episode stores its windows' weights only once you change one, or extend or recut it while the starting weight isn't 1. That first change takes time for each of its windows, and the ring's first takes time for each episode.
 - `append` and `finish` also take amortized logarithmic time for each window that they make or remove, and `set_shape` and `duplicate` take time for every window.
-- Weights took about 60 bytes a window, or 250 with episodes of one window. That's given back as windows go, apart from some 40 bytes for each forgotten episode, which a later `open` frees.
 
 bench/weighted.stet times 1,000 rounds on a million Ints with windows of 32, each of which appends 64 steps, draws 256 windows and sets their weights:
 
@@ -146,21 +147,48 @@ bench/weighted.stet times 1,000 rounds on a million Ints with windows of 32, eac
 | 10 | 0.6 µs | 2.0 µs | 1.1 µs | 0.8 s |
 | 1 | 1.8 µs | 2.9 µs | 1.7 µs | 1.3 s |
 
-`set_capacity` takes time for each episode, for each step that it evicts, and for each window whose weight is stored. It reserves nothing for a larger capacity. As with any eviction, an episode gives memory back once it's down to a quarter of the most steps that it held, so a small cut may free little of the ring's own. Stored weights are copied, so for a moment those that stay take twice their room. bench/capacity.stet times it on a full ring of a million Ints:
+`set_capacity` takes time for each episode, for each step that it evicts, and for each window whose weight is stored. Now and then a cut also moves the steps that stay, to give memory back, but over many cuts that's fewer than 8 moves for each step evicted. bench/capacity.stet times it on a full ring of a million Ints:
 
 | Steps in an episode | Down to 1,000 | With weights | Up to 2,000,000 | With weights |
 |-|-|-|-|-|
-| All of them | 12 ms | 21 ms | under 1 ms | 20 ms |
-| 1,000 | 24 ms | 24 ms | under 1 ms | 27 ms |
-| 10 | 36 ms | 56 ms | 5 ms | 60 ms |
-| 1 | 160 ms | 250 ms | 90 ms | 450 ms |
+| All of them | 8 ms | 11 ms | under 1 ms | under 1 ms |
+| 1,000 | 17 ms | 20 ms | under 1 ms | under 1 ms |
+| 10 | 27 ms | 34 ms | 6 ms | 14 ms |
+| 1 | 130 ms | 240 ms | 90 ms | 220 ms |
 
-With one weighted episode, going down to 1,000 steps took the ring from 50 MB to 0.1 MB.
+## Memory
+A step is stored once, however many windows hold it, but each episode keeps spare room. A ring's memory follows what it holds now, and nothing is reserved for a capacity that it hasn't reached. The room for evicted steps, their weights and forgotten episodes comes back as you go on opening or appending.
+
+**Usually,** a full ring of large steps takes 1.5 to 2.4 times their size, or 4 times with episodes of one step. Stored weights take about 60 bytes a window, or 250 with episodes of one window.
+
+**At most,** however its producers come and go, and at its peak too, a ring takes the sum of these and a few kilobytes:
+
+| For each | At most |
+|-|-|
+| Stored step | 10 times (its size + 16 bytes) |
+| Episode that's open or has a stored step | 2 KB |
+| Valid window, if you've changed any weight | 160 bytes |
+| Episode again, if you've changed any weight | 2 KB |
+
+A step's size is that of the value itself. Anything that it owns, such as a List's items, counts just once, and is freed as the step is evicted. Producers that slow down are what take a ring toward the bound, since an episode's room doubles as it grows, and shrinks only once it's down to a quarter of the most steps that it held. With 98 MB of 1 KB steps, 12 producers that joined one at a time took 300 MB, with a peak of 355 MB. Bursts that were timed to waste the most took 760 MB.
+
+**After a cut,** or several in a row, that evicted a quarter or more of its steps, a ring takes at most a quarter more than one that was made at the new capacity and given the same steps, plus a few kilobytes. Producers that go on as before don't bring the old size back. A smaller cut may free nothing.
+
+**During a cut,** a ring may need this much more than it had:
+- A second copy of what stays of one episode, with up to 48 bytes for each of that episode's stored weights. Episodes are moved one at a time, so the longest decides.
+- Up to 16 bytes for each step that stays, and 300 for each episode, which matters only if episodes are very short.
+
+| 500,000 steps of 1 KB, cut to 250,000 | Before | Peak | After |
+|-|-|-|-|
+| In one episode | 520 MB | 765 MB | 248 MB |
+| In 16 episodes | 520 MB | 536 MB | 260 MB |
+
+So if memory is short and there's one long episode, make one deep cut, since the copy is only of what stays. You can raise the capacity again afterward. The process's resident memory may not fall until it has been idle for a moment.
 
 ## What's proved
 - Each index below `window_count()` gives a valid window, and each valid window has exactly one index, in the order above.
 - A window's real steps are consecutive stored steps of one episode, so none is evicted. The mask marks exactly those, and the rest hold the fill.
-- Padding is only before a beginning that's still stored, or after the end of an episode that was passed to `finish`. That holds for a window fetched by its index, and later by its handle.
+- Padding is only before a beginning that's still stored, or after the end of an episode that was passed to `finish`. That holds for a window that's fetched by its index or drawn in a batch, and later by its handle.
 - `append` stores its step at the end of its episode. It evicts only the oldest step, and only from a full ring, which never exceeds its capacity. No other call but `set_capacity` changes which steps are stored, and a call that fails changes nothing.
 - `set_capacity` evicts only the oldest steps, no more than it must, and returns their number. Each window whose steps all stay is still valid, and its handle gives the same steps and weight. Asking for the present capacity changes nothing.
 - `set_capacity` fails exactly when a new ring would refuse that capacity, or when a window's weight or the starting weight is above the new limit.
@@ -168,29 +196,30 @@ With one weighted episode, going down to 1,000 steps took the ring from 50 MB to
 - A handle is reported evicted exactly when one of its steps is gone, and a step never comes back. Until then, whatever calls come between, `fetch` gives the very window that the handle was made for.
 - An episode stays open until it's finished or abandoned, and is never reopened or extended after that.
 - The total weight is the sum of the valid windows' weights. Each window owns exactly as many points as its weight, in index order, and no other point gives a handle.
-- A batch has as many draws as you asked for, unless the total is 0. Each is of a valid window, has the right step wherever its mask is true, and comes with that window's weight, which isn't 0.
+- A batch has as many draws as you asked for, unless the total is 0. Each is of a valid window, has the handle that an index gives for it, has the right step wherever its mask is true, and comes with that window's weight, which isn't 0.
 - A window takes the starting weight as it becomes valid. While it stays valid, even through a new shape or capacity, only `set_weight` on that very window changes its weight.
 - A handle has a weight exactly when it names a valid window, so an evicted one has none. Every weight is from 0 to the limit, and setting one fails exactly when it's outside that range.
+- Giving memory back never changes a step, a window, a handle or a weight, since the rules above hold for the calls that do it. How much comes back is only tested.
 - A duplicate has each of the original's episodes, with the same steps, status and weights, and `find_episode` finds it.
 - If two rings drew different random tags, neither finds anything by the other's handles, or accepts its episodes.
 - Every call ends. No index is ever out of range, and no sum overflows. The only panic is for a ring that runs out of numbers.
 
 ## Where the proofs stop
 - **Types.** The proofs are for a ring of Ints, and other types of step are only tested. When you release your program, Stet proves for your own type that indexes and sums stay in range. That takes a minute or so the first time.
-- **Padding in a batch.** A window from `draw_batch` is padded only at its episode's true ends, like any other, but that's only tested.
 - **Tags.** That two rings' tags differ is left to chance, with one clash in 2^63 pairs. That each ring draws its own is only tested. If you replace `Random` with a provider that repeats itself, such as one that's seeded afresh for each ring, the tags are the same, and one ring's handle fetches another's steps with no warning. For samples that repeat, use `random.new(seed)` and leave `Random` alone.
 - **Running out of numbers.** This is checked at run time. A ring panics if it's asked for more than 2^56 episodes, or for more than 2^56 steps in one. That's two centuries at ten million calls a second, and is the one `panic` that `stet add` reports.
 - **Running out of memory.** No proof rules it out. Fetching a window allocates its full length, and one that's too long for memory stops the program. So does a batch that's too large, or a weight other than 1 in an episode with more windows than memory can hold weights for, which takes enormous padding.
 
 ## What's only tested
-- The whole package agrees with a plain model (tests/model.tests).
+- The whole package agrees with a plain model, in its draws too (tests/model.tests).
 - Draws are independent and in proportion to the weights, a seed repeats them, and a failure gives the right weight and limit (tests/weights.tests).
 - A capacity that's refused gives the right failure (tests/capacity.tests).
 - Tasks can share a ring, and draw, set weights and change the capacity through it (tests/producers.tests).
 - With 64 times as many episodes, a call does less than twice the work on average. For `set_shape`, that's its work for each episode. The same holds with weights, and when one weighted episode is 64 times as long (tests/work.tests).
-- A change of capacity takes linear work (tests/work.tests). Cutting a million weighted steps to a thousand takes a few seconds at most (test/capacity.sh), and leaves less than a tenth of the memory (test/memory.sh).
+- A change of capacity takes linear work, and over many small cuts, giving memory back takes work in proportion to the steps evicted (tests/work.tests). Cutting a million weighted steps to a thousand takes a few seconds at most (test/capacity.sh), and leaves less than a tenth of the memory (test/memory.sh).
 - Nearly 2^63 windows take no memory while their weights don't change (tests/weights.tests), and the 1,000 rounds described under Cost, on one episode, take a few seconds at most (test/million.sh).
 - An idle or slow episode gives back the memory of its evicted steps, weights give theirs back as their windows go, and a turnover of episodes doesn't add to a ring's memory (test/memory.sh).
+- Each bound under Memory holds for the heap of small rings with drawn histories (tests/memory.tests), and nine rings of full size keep to them in resident memory (slow/resident.sh, which has to be run by hand).
 - The examples above print what they say (test/readme.sh). Another project can add the package, run them and make a release (slow/as-a-user.sh, which has to be run by hand).
 
-The times and sizes under Cost were measured by hand.
+The times under Cost, and the usual sizes under Memory, were measured by hand.
