@@ -243,6 +243,10 @@ fn evict_step<Step: Owned>(
   may_shrink: Bool,
 ) {
   proved require stored_steps(episodes, number).size > 0
+  claim has_lost(old episodes, episodes, number, 1)
+  claim every other: Size {
+    other == number or identical(episodes.get(other), (old episodes).get(other))
+  }
 
   edit episode = episodes[number]
   episode.drop_first()
@@ -254,6 +258,9 @@ fn evict_step<Step: Owned>(
 }
 
 fn Episode.push(edit self, take step: Step, is_store_full: Bool) {
+  claim @status == old @status and @evicted == old @evicted
+  claim identical(@steps.items(), old @steps.items() + [old step])
+
   if @evicted + @steps.size == 1 << 56 { out_of_numbers() }
   if @steps.size >= @peak_size {
     if @regrowths > 0 { @regrow(is_store_full) } else { @peak_size = @steps.size + 1 }
