@@ -147,7 +147,7 @@ bench/weighted.stet times 1,000 rounds on a million Ints with windows of 32, eac
 | 10 | 0.6 µs | 2.0 µs | 1.1 µs | 0.8 s |
 | 1 | 1.8 µs | 2.9 µs | 1.7 µs | 1.3 s |
 
-`set_capacity` takes time for each episode, for each step that it evicts, and for each window whose weight is stored. Now and then a cut also moves the steps that stay, to give memory back, but over many cuts that's fewer than 8 moves for each step evicted. bench/capacity.stet times it on a full ring of a million Ints:
+`set_capacity` takes time for each episode, for each step that it evicts, and for each window whose weight is stored. Now and then a cut also moves the steps that stay, to give memory back, but over many cuts that takes time in proportion to the steps that they evict. bench/capacity.stet times it on a full ring of a million Ints:
 
 | Steps in an episode | Down to 1,000 | With weights | Up to 2,000,000 | With weights |
 |-|-|-|-|-|
