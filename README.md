@@ -157,9 +157,9 @@ bench/weighted.stet times 1,000 rounds on a million Ints with windows of 32, eac
 | 1 | 130 ms | 240 ms | 90 ms | 220 ms |
 
 ## Memory
-A step is stored once, however many windows hold it, but each episode keeps spare room. A ring's memory follows what it holds now, and nothing is reserved for a capacity that it hasn't reached. The room for evicted steps, their weights and forgotten episodes comes back as you go on opening or appending.
+A step is stored once, however many windows hold it, but each episode keeps spare room. A ring's memory follows what it holds now, and raising the capacity reserves nothing. The room for evicted steps, their weights and forgotten episodes comes back as you go on opening or appending.
 
-**Usually,** a full ring of large steps takes 1.5 to 2.4 times their size, or 4 times with episodes of one step. Stored weights take about 60 bytes a window, or 250 with episodes of one window.
+**Usually,** a full ring takes far less than the bound below. One of 7 KB steps took 1.5 to 2.4 times their size, or 4 times with episodes of one step. Stored weights took about 60 bytes a window, or 250 with episodes of one window.
 
 **At most,** however its producers come and go, and at its peak too, a ring takes the sum of these and a few kilobytes:
 
@@ -170,7 +170,9 @@ A step is stored once, however many windows hold it, but each episode keeps spar
 | Valid window, if you've changed any weight | 160 bytes |
 | Episode again, if you've changed any weight | 2 KB |
 
-A step's size is that of the value itself. Anything that it owns, such as a List's items, counts just once, and is freed as the step is evicted. Producers that slow down are what take a ring toward the bound, since an episode's room doubles as it grows, and shrinks only once it's down to a quarter of the most steps that it held. With 98 MB of 1 KB steps, 12 producers that joined one at a time took 300 MB, with a peak of 355 MB. Bursts that were timed to waste the most took 760 MB.
+A step's size is that of the value itself. Anything that it owns, such as a List's items, counts just once, and is freed as the step is evicted. While it runs, `set_shape` also holds the new shape's weights beside the old.
+
+Producers that slow down are what take a ring toward the bound, since an episode's room doubles as it grows, and shrinks only once it's down to a quarter of the most steps that it held. With 98 MB of 1 KB steps, 12 producers that joined one at a time took 300 MB, with a peak of 355 MB. Bursts that were timed to waste the most took 760 MB.
 
 **After a cut,** or several in a row, that evicted a quarter or more of its steps, a ring takes at most a quarter more than one that was made at the new capacity and given the same steps, plus a few kilobytes. Producers that go on as before don't bring the old size back. A smaller cut may free nothing.
 
@@ -219,7 +221,7 @@ So if memory is short and there's one long episode, make one deep cut, since the
 - A change of capacity takes linear work, and over many small cuts, giving memory back takes work in proportion to the steps evicted (tests/work.tests). Cutting a million weighted steps to a thousand takes a few seconds at most (test/capacity.sh), and leaves less than a tenth of the memory (test/memory.sh).
 - Nearly 2^63 windows take no memory while their weights don't change (tests/weights.tests), and the 1,000 rounds described under Cost, on one episode, take a few seconds at most (test/million.sh).
 - An idle or slow episode gives back the memory of its evicted steps, weights give theirs back as their windows go, and a turnover of episodes doesn't add to a ring's memory (test/memory.sh).
-- Each bound under Memory holds for the heap of small rings with drawn histories (tests/memory.tests), and nine rings of full size keep to them in resident memory (slow/resident.sh, which has to be run by hand).
+- Each bound under Memory holds for the heap of small rings with drawn histories, though a ring's peak between cuts is only tested for three patterns (tests/memory.tests). Nine rings of full size are checked by their resident memory (slow/resident.sh, which has to be run by hand).
 - The examples above print what they say (test/readme.sh). Another project can add the package, run them and make a release (slow/as-a-user.sh, which has to be run by hand).
 
 The times under Cost, and the usual sizes under Memory, were measured by hand.
