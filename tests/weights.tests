@@ -220,3 +220,7 @@ test "draws depend on the seed, and not on how the weights came about" {
   expect drawn_starts(plain, 20, seed: 5) == drawn_starts(restored, 20, seed: 5)
   expect drawn_starts(plain, 20, seed: 5) != drawn_starts(plain, 20, seed: 6)
 }
+
+test "a seed gives the draws that it always has" {
+  expect drawn_starts(weighted_ring(), 12, seed: 7) == [0, 0, 0, 2, 2, 2, -1, -1, 0, 0, 0, 0]
+}
