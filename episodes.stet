@@ -12,6 +12,7 @@ part weighing, laws, proofs/totals, proofs/carrying, proofs/points, proofs/heavi
 
 import random
 import ./numbering { Numbering, finds_every_window, finds_in_order, is_rising }
+import ./room { LeanMap }
 import ./row { Row, can_weigh }
 import ./shape as shapes { Ranks, rank_at, ranks_in, start_at, starts_in }
 import ./store as stores { Episode, Store }
@@ -115,7 +116,7 @@ pub fn Ring.new(capacity: Int, shape: Shape) -> Ring<Step> fails BadCapacity use
 
   check_capacity(capacity, shape)
   numbering = Numbering()
-  weights = Weights(limit_for(capacity, shape), starting: 1, rows: Map(), numbering: numbering)
+  weights = Weights(limit_for(capacity, shape), starting: 1, rows: LeanMap(), numbering: numbering)
   Ring { shape, store: Store.new(capacity), numbering, weights }
 }
 
@@ -125,7 +126,7 @@ pub fn Ring.new(capacity: Int, shape: Shape) -> Ring<Step> fails BadCapacity use
 pub fn Ring.duplicate<Step: Owned + Copy>(self) -> Ring<Step> uses Random {
   claim result.shape == @shape and result.store.is_duplicate_of(@store)
 
-  prove every number, _ in @store.episodes { @extent(@store.id(number)) is not none }
+  prove every number, _ in @store.episodes.entries { @extent(@store.id(number)) is not none }
   Ring {
     shape: @shape,
     store: @store.duplicate(),
@@ -275,7 +276,7 @@ pub fn Ring.append(edit self, episode: EpisodeId, take step: Step) fails NotOpen
 
 // The numbering and the weights drop them once they outnumber the rest, which spreads the cost.
 fn Ring.drop_forgotten_episodes(edit self) {
-  if @numbering.episodes.size > 2 * @store.episodes.size {
+  if @numbering.episodes.size > 2 * @store.episodes.size() {
     @numbering = renumbered(@numbering, @store, @shape)
     proof numbering_can_be_weighed(@numbering, @store, @shape)
     @weights.follow_renumbering(@numbering)
@@ -386,7 +387,7 @@ pub fn Ring.fetch<Step: Owned + Copy>(
   claim if result is some(window) { window.handle == handle and @is_true_copy(window, fill) }
 
   if @is_evicted(handle) { return none }
-  copy_window(@store.episodes[handle.episode.number], handle, fill)
+  copy_window(@store.episodes.at(handle.episode.number), handle, fill)
 }
 
 // Each slot has the step that the handle's episode has at that position, or else is masked and

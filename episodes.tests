@@ -188,7 +188,7 @@ test "a steady turnover of episodes needs no more bookkeeping, even behind one t
     episode = ring.open()
     ring.append_all(episode, List.filled(steps, 0))
     ring.finish(episode)
-    expect ring.store.episodes.size <= 5 and ring.numbering.episodes.size <= 11
+    expect ring.store.episodes.size() <= 5 and ring.numbering.episodes.size <= 11
   }
 
   ring.append(idle, 7)

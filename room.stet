@@ -30,42 +30,76 @@ pub fn set_room<Item: Owned>(edit items: Deque<Item>, room: Int) {
   items = moved
 }
 
-// The peak size to give a copy of a map. Its room isn't a power of two, and this has it moved at
-// the first chance.
-pub const unknown_peak: Size = 1 << 56
+// A map that gives back the room of its removed entries, when it's asked to shrink.
+pub type LeanMap<Value: Owned> {
+  pub readonly entries: Map<Size, Value>,
+  peak_size: Size,  // The most entries that it has had since it was last moved.
+}
 
-// Leaves a map with the room that it would have if it had never been larger. `peak_size` is the
-// most entries that it has had since it was last moved.
-pub fn fit_map<Value: Owned>(edit map: Map<Size, Value>, edit peak_size: Size) {
-  claim has_same_entries(map, old map)
+pub fn LeanMap.new() -> LeanMap<Value> { LeanMap { entries: Map(), peak_size: 0 } }
 
-  room = room_for(map.size)
-  if room >= room_for(peak_size) { return }
+// A copy's room isn't a power of two, so it's given a peak that has it moved at the first chance.
+pub fn LeanMap.duplicate<Value: Owned + Copy>(self) -> LeanMap<Value> {
+  LeanMap { entries: @entries, peak_size: 1 << 56 }
+}
+
+pub fn LeanMap.size(self) -> Size { @entries.size }
+
+pub fn LeanMap.has(self, key: Size) -> Bool { @entries.has(key) }
+
+pub fn LeanMap.get(self, key: Size) -> edit Value? { @entries.get(key) }
+
+pub fn LeanMap.at(self, key: Size) -> edit Value {
+  require @has(key)
+
+  @entries[key]
+}
+
+pub fn LeanMap.put(edit self, key: Size, take value: Value) {
+  @entries[key] = value
+  @peak_size = max(@peak_size, @entries.size)
+}
+
+pub fn LeanMap.remove(edit self, key: Size) -> ignorable Bool {
+  @entries.swap_remove(key) is not none
+}
+
+pub fn LeanMap.retain(edit self, keeps: pure fn(Value) -> Bool) {
+  @entries.retain((_, value) => keeps(value))
+}
+
+pub fn LeanMap.edit_each(edit self, change: fn(Size, edit Value)) {
+  for key, edit value in @entries { change(key, edit value) }
+}
+
+// Waiting until three quarters of the entries have gone spreads the cost of moving the rest thinly.
+pub fn LeanMap.shrink_if_sparse(edit self) {
+  claim @has_same_entries(old self)
+
+  if @entries.size < @peak_size / 4 { @shrink() }
+}
+
+// Leaves it with the room that it would have if it had never been larger.
+pub fn LeanMap.shrink(edit self) {
+  claim @has_same_entries(old self)
+
+  room = room_for(@entries.size)
+  if room >= room_for(@peak_size) { return }
   var moved = Map<Size, Value>()
   moved.reserve(room)
-  spec entries = SpecMap.of(map).entry_list()
+  spec entries = SpecMap.of(@entries).entry_list()
   spec var done = 0
-  for key, value in take replace(edit map, Map()) {
+  for key, value in take replace(edit @entries, Map()) {
     invariant done <= entries.size and identical(SpecMap.of(moved).entry_list(), entries[..done])
 
     moved[key] = value
     spec done += 1
   }
 
-  map = moved
-  peak_size = map.size
+  @entries = moved
+  @peak_size = @entries.size
 }
 
-// Waiting until three quarters of a map's entries have gone spreads the cost of moving it thinly.
-pub fn fit_map_if_sparse<Value: Owned>(edit map: Map<Size, Value>, edit peak_size: Size) {
-  claim has_same_entries(map, old map)
-
-  if map.size < peak_size / 4 { fit_map(edit map, edit peak_size) }
-}
-
-pub spec fn has_same_entries<Value: Owned>(
-  map: Map<Size, Value>,
-  before: Map<Size, Value>,
-) -> Bool {
-  identical(SpecMap.of(map).entry_list(), SpecMap.of(before).entry_list())
+pub spec fn LeanMap.has_same_entries(self, before: LeanMap<Value>) -> Bool {
+  identical(SpecMap.of(@entries).entry_list(), SpecMap.of(before.entries).entry_list())
 }

@@ -1,7 +1,7 @@
 // Keeps the newest steps of interleaved episodes. It knows nothing about windows.
 
 import clock
-import ./room { fit_map, fit_map_if_sparse, room_for, set_room, unknown_peak }
+import ./room { LeanMap, room_for, set_room }
 import ./shape { Extent, Status }
 
 // A store numbers its episodes from 0 as they're opened, and never uses a number twice. The tag is
@@ -31,21 +31,20 @@ pub type Store<Step: Owned> {
   pub readonly tag: Int,
   pub readonly capacity: Int,
   pub readonly opened: Size,
-  pub readonly episodes: Map<Size, Episode<Step>>,
+  pub readonly episodes: LeanMap<Episode<Step>>,
   pub readonly arrivals: Deque<Size>,  // The episode of each stored step, oldest first.
   peak_size: Size,  // The most arrivals at any change of capacity since they last gave memory back.
-  peak_episodes: Size,  // The most episodes since their map last gave memory back.
 } where capacity >= 1
   claim @arrivals.size <= @capacity
-  claim every number, _ in @episodes { number < @opened }
+  claim every number, _ in @episodes.entries { number < @opened }
   claim every number: Size {
     @arrivals.items().count_of(number) == stored_steps(@episodes, number).size
   }
-  claim every _, episode in @episodes { episode.status is :open or episode.steps.size > 0 }
+  claim every _, episode in @episodes.entries { episode.status is :open or episode.steps.size > 0 }
   claim every pub method { @follows(old self) }
   claim every pub method { @keeps_endings(old self) }
 
-spec fn stored_steps<Step: Owned>(episodes: Map<Size, Episode<Step>>, number: Size) -> [Step] {
+spec fn stored_steps<Step: Owned>(episodes: LeanMap<Episode<Step>>, number: Size) -> [Step] {
   if episodes.get(number) is some(episode) { episode.steps.items() } else { [] }
 }
 
@@ -58,15 +57,14 @@ pub fn Store.new(capacity: Int) -> Store<Step> uses Random {
     tag: new_tag(),
     capacity,
     opened: 0,
-    episodes: Map(),
+    episodes: LeanMap(),
     arrivals: Deque(),
     peak_size: 0,
-    peak_episodes: 0,
   }
 }
 
 pub fn Store.duplicate<Step: Owned + Copy>(self) -> Store<Step> uses Random {
-  Store { ..self, tag: new_tag(), peak_episodes: unknown_peak }
+  Store { ..self, tag: new_tag(), episodes: @episodes.duplicate() }
 }
 
 // Two stores share no state that could count them, so each draws its tag at random.
@@ -120,8 +118,7 @@ pub fn Store.open(edit self) -> EpisodeId {
   if @opened == 1 << 56 { out_of_numbers() }
   id = @id(@opened)
   @opened += 1
-  @episodes[id.number] = Episode {}
-  @peak_episodes = max(@peak_episodes, @episodes.size)
+  @episodes.put(id.number, Episode {})
   id
 }
 
@@ -157,10 +154,10 @@ pub fn Store.append(edit self, id: EpisodeId, take step: Step) -> EpisodeId? fai
   victim = if @arrivals.size == @capacity { @arrivals.pop_front() } else { none }
   if victim is some(oldest) {
     evict_step(edit @episodes, oldest, may_shrink: true)
-    fit_map_if_sparse(edit @episodes, edit @peak_episodes)
+    @episodes.shrink_if_sparse()
   }
 
-  @episodes[id.number].push(step, is_store_full: victim is not none)
+  @episodes.at(id.number).push(step, is_store_full: victim is not none)
   @arrivals.push_back(id.number)
   @id(try victim)
 }
@@ -176,10 +173,10 @@ pub fn Store.close(edit self, id: EpisodeId, status: Status) fails NotOpen {
   }
 
   if not @is_open(id) { fail NotOpen { episode: id } }
-  edit episode = @episodes[id.number]
+  edit episode = @episodes.at(id.number)
   episode.status = status
-  if episode.steps.is_empty() { _ = @episodes.swap_remove(id.number) }
-  fit_map_if_sparse(edit @episodes, edit @peak_episodes)
+  if episode.steps.is_empty() { @episodes.remove(id.number) }
+  @episodes.shrink_if_sparse()
 }
 
 // Evicts the oldest steps until the rest fit, and returns how many that was.
@@ -207,7 +204,7 @@ pub fn Store.set_capacity(edit self, capacity: Int) -> Size {
   }
 
   @capacity = capacity
-  fit_map(edit @episodes, edit @peak_episodes)
+  @episodes.shrink()
 
   // Moving every step that's left waits until enough have gone to pay for that.
   is_due = @peak_size - @size() > @size() / 8
@@ -224,34 +221,30 @@ pub fn Store.set_capacity(edit self, capacity: Int) -> Size {
   excess
 }
 
-fn shrink_episodes<Step: Owned>(edit episodes: Map<Size, Episode<Step>>, is_due: Bool) {
+fn shrink_episodes<Step: Owned>(edit episodes: LeanMap<Episode<Step>>, is_due: Bool) {
   claim every number: Size { is_kept(old episodes, episodes, number) }
 
-  for _, edit episode in episodes {
+  episodes.edit_each((_, edit episode) => {
     // One that has lost no step has the room that it would have in a store of any capacity.
     if is_due and episode.evicted > 0 {
       episode.shrink_after_cut()
     } else {
       episode.shrink_if_sparse()
     }
-  }
+  })
 }
 
-fn evict_step<Step: Owned>(
-  edit episodes: Map<Size, Episode<Step>>,
-  number: Size,
-  may_shrink: Bool,
-) {
+fn evict_step<Step: Owned>(edit episodes: LeanMap<Episode<Step>>, number: Size, may_shrink: Bool) {
   proved require stored_steps(episodes, number).size > 0
   claim has_lost(old episodes, episodes, number, 1)
   claim every other: Size {
     other == number or identical(episodes.get(other), (old episodes).get(other))
   }
 
-  edit episode = episodes[number]
+  edit episode = episodes.at(number)
   episode.drop_first()
   if episode.steps.is_empty() and episode.status is not :open {
-    _ = episodes.swap_remove(number)
+    episodes.remove(number)
   } else if may_shrink {
     episode.shrink_if_sparse()
   }
@@ -313,7 +306,8 @@ pub fn out_of_numbers() -> never {
 }
 
 pub spec fn Store.is_duplicate_of(self, original: Store<Step>) -> Bool {
-  identical(self, Store { ..original, tag: @tag, peak_episodes: @peak_episodes })
+  identical(self, Store { ..original, tag: @tag, episodes: @episodes })
+    and identical(@episodes.entries, original.episodes.entries)
 }
 
 pub spec fn Store.has_same_steps(self, before: Store<Step>) -> Bool {
@@ -369,8 +363,8 @@ pub spec fn Store.has_evicted(self, before: Store<Step>, count: Int) -> Bool {
 
 // This episode has lost its first `count` steps, and is forgotten if it's closed and has no others.
 spec fn has_lost<Step: Owned>(
-  before: Map<Size, Episode<Step>>,
-  after: Map<Size, Episode<Step>>,
+  before: LeanMap<Episode<Step>>,
+  after: LeanMap<Episode<Step>>,
   number: Size,
   count: Int,
 ) -> Bool {
@@ -385,8 +379,8 @@ spec fn has_lost<Step: Owned>(
 
 // This episode differs only in its room.
 spec fn is_kept<Step: Owned>(
-  before: Map<Size, Episode<Step>>,
-  after: Map<Size, Episode<Step>>,
+  before: LeanMap<Episode<Step>>,
+  after: LeanMap<Episode<Step>>,
   number: Size,
 ) -> Bool {
   was = before.get(number) else return not after.has(number)

@@ -23,7 +23,7 @@ test "an episode is forgotten once it's both closed and empty" {
   expect store.extent(a) == Extent { first: 1, end: 1, status: :open }
   expect store.extent(b) is none
   store.close(a, :abandoned)
-  expect store.episodes.keys() == [c.number]
+  expect store.episodes.entries.keys() == [c.number]
   expect store.open().number == 3
 }
 
@@ -60,7 +60,7 @@ test "the last episode number and the last position can be used" {
   var store = Store<Int>.new(1)
   store.opened = (1 << 56) - 1
   id = store.open()
-  store.episodes[id.number].evicted = (1 << 56) - 1
+  store.episodes.at(id.number).evicted = (1 << 56) - 1
   _ = store.append(id, 7)
   expect id.number == (1 << 56) - 1 and store.step(id, (1 << 56) - 1) == 7
 }

@@ -176,7 +176,7 @@ fn recut_rows<Step: Owned>(
   store: Store<Step>,
   before: Shape,
   after: Shape,
-) -> Map<Size, Row> {
+) -> LeanMap<Row> {
   proved require can_number(store, before) and weights.limit == limit_for(store.capacity, before)
   proved require can_number(store, after) and weights.starting <= limit_for(store.capacity, after)
   claim have_limit(result, limit_for(store.capacity, after))
@@ -184,8 +184,8 @@ fn recut_rows<Step: Owned>(
   claim every number: Size { is_recut(result, weights, number, store, before, after) }
 
   limit = limit_for(store.capacity, after)
-  var rows = Map<Size, Row>()
-  for number, _ in store.episodes {
+  var rows = LeanMap<Row>.new()
+  for number, _ in store.episodes.entries {
     invariant have_limit(rows, limit) and has_right_ranks(rows, store, after)
     invariant every done: Size {
       if _rest.has(done) {
@@ -199,7 +199,7 @@ fn recut_rows<Step: Owned>(
       extent = store.extent(store.id(number))
       proof episode_can_be_weighed(number, store, after)
       row = recut_row(weights, number, extent, before, after, limit)
-      if row.ranks.count() > 0 { rows[number] = row }
+      if row.ranks.count() > 0 { rows.put(number, row) }
     }
   }
 
@@ -268,11 +268,7 @@ spec fn ranks_of<Step: Owned>(number: Size, store: Store<Step>, shape: Shape) ->
 }
 
 // Each row is a stored episode's, and covers just its valid windows.
-spec fn has_right_ranks<Step: Owned>(
-  rows: Map<Size, Row>,
-  store: Store<Step>,
-  shape: Shape,
-) -> Bool {
+spec fn has_right_ranks<Step: Owned>(rows: LeanMap<Row>, store: Store<Step>, shape: Shape) -> Bool {
   every number: Size {
     if rows.get(number) is some(row) {
       store.extent(store.id(number)) is not none and row.ranks == ranks_of(number, store, shape)

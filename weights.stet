@@ -3,7 +3,7 @@
 part proofs/weight_totals
 
 import ./numbering { Numbering }
-import ./room { fit_map, fit_map_if_sparse, unknown_peak }
+import ./room { LeanMap }
 import ./row { Row, can_weigh, ones_add_up, points_are_in_a_row }
 import ./shape { Ranks }
 import ./tally { Tally, prefix, prefix_grows, sum_fits }
@@ -13,19 +13,18 @@ import ./tally { Tally, prefix, prefix_grows, sum_fits }
 pub type Weights {
   pub readonly limit: Int,
   pub readonly starting: Int,
-  pub readonly rows: Map<Size, Row>,
-  peak_size: Size,  // The most rows that there have been since the map last gave memory back.
-  totals: Tally?,   // Each episode's total weight, in the numbering's order.
+  pub readonly rows: LeanMap<Row>,
+  totals: Tally?,  // Each episode's total weight, in the numbering's order.
 } where 0 <= starting <= limit
   claim have_limit(@rows, @limit)
-  claim @totals is not none or @rows.is_empty()
+  claim @totals is not none or @rows.size() == 0
   claim every pub method except [follow_new_capacity] { @limit == old @limit }
   claim every pub method except [set_starting] { @starting == old @starting }
 
 pub fn Weights.new(
   limit: Int,
   starting: Int,
-  take rows: Map<Size, Row>,
+  take rows: LeanMap<Row>,
   numbering: Numbering,
 ) -> Weights {
   require 0 <= starting <= limit
@@ -34,10 +33,10 @@ pub fn Weights.new(
   claim identical(result.rows, old rows)
 
   proof totals_fit(rows, limit, numbering)
-  Weights { limit, starting, totals: totals_of(rows, numbering), peak_size: rows.size, rows }
+  Weights { limit, starting, totals: totals_of(rows, numbering), rows }
 }
 
-pub fn Weights.duplicate(self) -> Weights { Weights { ..self, peak_size: unknown_peak } }
+pub fn Weights.duplicate(self) -> Weights { Weights { ..self, rows: @rows.duplicate() } }
 
 pub fn Weights.set_starting(edit self, weight: Int) {
   require 0 <= weight <= @limit
@@ -64,12 +63,12 @@ pub fn Weights.heaviest(self) -> Int {
     every rank: Int { @get(episode, rank) <= max(result, 1) }
   }
 
-  claim result == @starting or any _, row in @rows {
+  claim result == @starting or any _, row in @rows.entries {
     any rank in row.ranks.first..row.ranks.end { row.get(rank) == result }
   }
 
   var heaviest = @starting
-  for _, row in @rows {
+  for _, row in @rows.entries {
     invariant every done: Size {
       if not _rest.has(done) and @rows.get(done) is some(seen) { seen.heaviest() <= heaviest }
     }
@@ -115,7 +114,7 @@ pub fn Weights.set(
 
   if weight == @get(episode, rank) { return }
   @ensure_row(episode, ranks, numbering)
-  @rows[episode].set(rank, weight)
+  @rows.at(episode).set(rank, weight)
   @retotal(episode, numbering)
 }
 
@@ -127,9 +126,8 @@ pub fn Weights.ensure_row(edit self, episode: Size, ranks: Ranks, numbering: Num
 
   if @rows.has(episode) { return }
   proof each_count_can_be_weighed(numbering, @limit)
-  @rows[episode] = Row(ranks, @limit, _ => 1)
-  proof ones_add_up(@rows[episode], ranks.end)
-  @peak_size = max(@peak_size, @rows.size)
+  @rows.put(episode, Row(ranks, @limit, _ => 1))
+  proof ones_add_up(@rows.at(episode), ranks.end)
   proof totals_fit(@rows, @limit, numbering)
   if @totals is none { @totals = totals_of(@rows, numbering) }
 }
@@ -208,8 +206,8 @@ pub fn Weights.follow_new_capacity(
   }
 
   trim_rows(edit @rows, limit, ranks_of)
-  @rows.retain((_, row) => row.ranks.count() > 0)
-  fit_map(edit @rows, edit @peak_size)
+  @rows.retain(row => row.ranks.count() > 0)
+  @rows.shrink()
   @limit = limit
   proof totals_fit(@rows, @limit, numbering)
   @totals = totals_of(@rows, numbering)
@@ -234,13 +232,12 @@ fn Weights.remove_row(edit self, episode: Size) {
     other == episode or identical(@rows.get(other), (old @rows).get(other))
   }
 
-  if @rows.swap_remove(episode) is none { return }
-  fit_map_if_sparse(edit @rows, edit @peak_size)
+  if @rows.remove(episode) { @rows.shrink_if_sparse() }
 }
 
-fn trim_rows(edit rows: Map<Size, Row>, limit: Int, ranks_of: pure fn(Size) -> Ranks) {
+fn trim_rows(edit rows: LeanMap<Row>, limit: Int, ranks_of: pure fn(Size) -> Ranks) {
   proved require every episode: Size { can_weigh(ranks_of(episode).count(), limit) }
-  proved require every _, row in rows {
+  proved require every _, row in rows.entries {
     every rank: Int { (row.get(rank) else 1) <= limit }
   }
 
@@ -252,18 +249,18 @@ fn trim_rows(edit rows: Map<Size, Row>, limit: Int, ranks_of: pure fn(Size) -> R
     }
   }
 
-  for episode, edit row in rows { row.trim(ranks_of(episode), limit) }
+  rows.edit_each((episode, edit row) => row.trim(ranks_of(episode), limit))
 }
 
-fn totals_of(rows: Map<Size, Row>, numbering: Numbering) -> Tally? {
+fn totals_of(rows: LeanMap<Row>, numbering: Numbering) -> Tally? {
   proved require sum_fits(true_totals(rows, numbering))
   claim if result is some(tally) {
     tally.counts == true_totals(rows, numbering)
   } else {
-    rows.is_empty()
+    rows.size() == 0
   }
 
-  if rows.is_empty() { return none }
+  if rows.size() == 0 { return none }
   spec all = true_totals(rows, numbering)
   var totals = Tally()
   for at in 0..numbering.episodes.size {
@@ -278,7 +275,7 @@ fn totals_of(rows: Map<Size, Row>, numbering: Numbering) -> Tally? {
 }
 
 // The total weight of `numbering.episodes[at]`.
-fn total_at(at: Int, rows: Map<Size, Row>, numbering: Numbering) -> Int {
+fn total_at(at: Int, rows: LeanMap<Row>, numbering: Numbering) -> Int {
   require 0 <= at < numbering.episodes.size
   claim result >= 0
 
@@ -334,18 +331,18 @@ pub spec fn Weights.follows_except(self, stale: Int, numbering: Numbering) -> Bo
 }
 
 // Each row has as many weights as its episode has windows, and all of them can be added up.
-pub spec fn rows_fit(rows: Map<Size, Row>, limit: Int, numbering: Numbering) -> Bool {
+pub spec fn rows_fit(rows: LeanMap<Row>, limit: Int, numbering: Numbering) -> Bool {
   can_weigh(numbering.total(), limit)
     and every at, _ in numbering.episodes { row_fits(at, rows, numbering) }
 }
 
-spec fn row_fits(at: Int, rows: Map<Size, Row>, numbering: Numbering) -> Bool {
+spec fn row_fits(at: Int, rows: LeanMap<Row>, numbering: Numbering) -> Bool {
   require 0 <= at < numbering.episodes.size
 
   if rows.get(numbering.episodes[at]) is some(row) { row.ranks.count() == numbering.counts()[at] }
 }
 
-pub spec fn have_limit(rows: Map<Size, Row>, limit: Int) -> Bool {
+pub spec fn have_limit(rows: LeanMap<Row>, limit: Int) -> Bool {
   every episode: Size {
     if rows.get(episode) is some(row) { row.limit == limit }
   }

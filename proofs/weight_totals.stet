@@ -2,7 +2,7 @@
 
 part of weights
 
-spec fn true_totals(rows: Map<Size, Row>, numbering: Numbering) -> [Int] {
+spec fn true_totals(rows: LeanMap<Row>, numbering: Numbering) -> [Int] {
   opaque
 
   claim result.size == numbering.episodes.size
@@ -11,7 +11,7 @@ spec fn true_totals(rows: Map<Size, Row>, numbering: Numbering) -> [Int] {
   range_list(0, numbering.episodes.size).map(at => total_at(at, rows, numbering))
 }
 
-proof fn totals_fit(rows: Map<Size, Row>, limit: Int, numbering: Numbering) {
+proof fn totals_fit(rows: LeanMap<Row>, limit: Int, numbering: Numbering) {
   require have_limit(rows, limit), rows_fit(rows, limit, numbering)
   claim sum_fits(true_totals(rows, numbering))
 
