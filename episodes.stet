@@ -387,7 +387,7 @@ pub fn Ring.fetch<Step: Owned + Copy>(
   claim if result is some(window) { window.handle == handle and @is_true_copy(window, fill) }
 
   if @is_evicted(handle) { return none }
-  copy_window(@store.episodes.at(handle.episode.number), handle, fill)
+  copy_window(try @store.episode(handle.episode), handle, fill)
 }
 
 // Each slot has the step that the handle's episode has at that position, or else is masked and
@@ -433,13 +433,13 @@ fn copy_window<Step: Owned + Copy>(
   handle: Handle,
   fill: Fill<Step>,
 ) -> Window<Step> {
-  require episode.evicted <= handle.first and handle.end <= episode.evicted + episode.steps.size
+  require episode.evicted <= handle.first and handle.end <= episode.evicted + episode.steps.size()
 
   mask = List.filled_by(handle.length, slot => handle.first <= handle.start + slot < handle.end)
   steps = List<Step>.filled_by(handle.length, slot => match fill {
     :constant(value) if not mask[slot] => value
     else =>
-      episode.steps[(handle.start + slot).clamp(handle.first, handle.end - 1) - episode.evicted]
+      episode.steps.at((handle.start + slot).clamp(handle.first, handle.end - 1) - episode.evicted)
   })
 
   Window { steps, mask, handle }

@@ -1,7 +1,7 @@
 // Keeps the newest steps of interleaved episodes. It knows nothing about windows.
 
 import clock
-import ./room { LeanMap, room_for, set_room }
+import ./room { LeanMap, LeanQueue, Regrowth }
 import ./shape { Extent, Status }
 
 // A store numbers its episodes from 0 as they're opened, and never uses a number twice. The tag is
@@ -20,11 +20,10 @@ pub NotOpen is Shown {
 pub type Episode<Step: Owned> {
   status: Status = :open,
   pub readonly evicted: Size = 0,  // This is also the position of `steps[0]`.
-  pub readonly steps: Deque<Step> = Deque(),
-  // The most steps that it has held or reserved room for since it last shrank.
-  peak_size: Size = 0,
-  regrowths: u8 = 0,  // How many more times it will choose its own room, after a cut has shrunk it.
-} where evicted + steps.size <= 1 << 56
+  pub readonly steps: LeanQueue<Step> = LeanQueue(),
+  regrowth: Regrowth = Regrowth(),
+}
+  claim @evicted + @steps.size() <= 1 << 56
 
 // Inside a store an episode goes by its number, so that the tag takes no room for each step.
 pub type Store<Step: Owned> {
@@ -32,20 +31,22 @@ pub type Store<Step: Owned> {
   pub readonly capacity: Int,
   pub readonly opened: Size,
   pub readonly episodes: LeanMap<Episode<Step>>,
-  pub readonly arrivals: Deque<Size>,  // The episode of each stored step, oldest first.
-  peak_size: Size,  // The most arrivals at any change of capacity since they last gave memory back.
+  pub readonly arrivals: LeanQueue<Size>,  // The episode of each stored step, oldest first.
 } where capacity >= 1
-  claim @arrivals.size <= @capacity
+  claim @arrivals.size() <= @capacity
   claim every number, _ in @episodes.entries { number < @opened }
   claim every number: Size {
     @arrivals.items().count_of(number) == stored_steps(@episodes, number).size
   }
-  claim every _, episode in @episodes.entries { episode.status is :open or episode.steps.size > 0 }
+  claim every _, episode in @episodes.entries {
+    episode.status is :open or episode.steps.size() > 0
+  }
   claim every pub method { @follows(old self) }
   claim every pub method { @keeps_endings(old self) }
 
+// With `episodes.get` here, a user's release can't prove this module's guards.
 spec fn stored_steps<Step: Owned>(episodes: LeanMap<Episode<Step>>, number: Size) -> [Step] {
-  if episodes.get(number) is some(episode) { episode.steps.items() } else { [] }
+  if episodes.entries.get(number) is some(episode) { episode.steps.items() } else { [] }
 }
 
 pub fn Store.new(capacity: Int) -> Store<Step> uses Random {
@@ -53,14 +54,7 @@ pub fn Store.new(capacity: Int) -> Store<Step> uses Random {
   claim result.capacity == capacity and result.size() == 0
   claim every id: EpisodeId { result.extent(id) is none }
 
-  Store {
-    tag: new_tag(),
-    capacity,
-    opened: 0,
-    episodes: LeanMap(),
-    arrivals: Deque(),
-    peak_size: 0,
-  }
+  Store { tag: new_tag(), capacity, opened: 0, episodes: LeanMap(), arrivals: LeanQueue() }
 }
 
 pub fn Store.duplicate<Step: Owned + Copy>(self) -> Store<Step> uses Random {
@@ -77,10 +71,10 @@ pub fn Store.owns(self, id: EpisodeId) -> Bool { id.tag == @tag }
 pub fn Store.size(self) -> Size {
   claim result <= @capacity
 
-  @arrivals.size
+  @arrivals.size()
 }
 
-fn Store.episode(self, id: EpisodeId) -> read Episode<Step>? {
+pub fn Store.episode(self, id: EpisodeId) -> read Episode<Step>? {
   if not @owns(id) { return none }
   try @episodes.get(id.number)
 }
@@ -90,7 +84,7 @@ pub fn Store.extent(self, id: EpisodeId) -> Extent? {
   episode = try @episode(id)
   Extent {
     first: episode.evicted,
-    end: episode.evicted + episode.steps.size,
+    end: episode.evicted + episode.steps.size(),
     status: episode.status,
   }
 }
@@ -100,8 +94,8 @@ pub fn Store.step(self, id: EpisodeId, position: Int) -> read Step? {
     == (@extent(id) is some(extent) and extent.first <= position < extent.end)
 
   episode = try @episode(id)
-  if position < episode.evicted { return none }
-  try episode.steps.get(position - episode.evicted)
+  if not episode.evicted <= position < episode.evicted + episode.steps.size() { return none }
+  episode.steps.at(position - episode.evicted)
 }
 
 pub fn Store.is_open(self, id: EpisodeId) -> Bool { @episode(id)?.status == :open }
@@ -118,7 +112,7 @@ pub fn Store.open(edit self) -> EpisodeId {
   if @opened == 1 << 56 { out_of_numbers() }
   id = @id(@opened)
   @opened += 1
-  @episodes.put(id.number, Episode {})
+  @episodes.entries[id.number] = Episode {}
   id
 }
 
@@ -151,14 +145,13 @@ pub fn Store.append(edit self, id: EpisodeId, take step: Step) -> EpisodeId? fai
   }
 
   if not @is_open(id) { fail NotOpen { episode: id } }
-  victim = if @arrivals.size == @capacity { @arrivals.pop_front() } else { none }
-  if victim is some(oldest) {
-    evict_step(edit @episodes, oldest, may_shrink: true)
-    @episodes.shrink_if_sparse()
-  }
+  victim = if @arrivals.size() == @capacity { @arrivals.pop() } else { none }
+  if victim is some(oldest) { evict_and_shrink(edit @episodes, oldest) }
 
-  @episodes.at(id.number).push(step, is_store_full: victim is not none)
-  @arrivals.push_back(id.number)
+  edit episode = @episodes.entries[id.number]
+  if victim is none { episode.regrowth.expect_growth(episode.steps) }
+  episode.push(step)
+  @arrivals.push(id.number)
   @id(try victim)
 }
 
@@ -173,9 +166,9 @@ pub fn Store.close(edit self, id: EpisodeId, status: Status) fails NotOpen {
   }
 
   if not @is_open(id) { fail NotOpen { episode: id } }
-  edit episode = @episodes.at(id.number)
+  edit episode = @episodes.entries[id.number]
   episode.status = status
-  if episode.steps.is_empty() { @episodes.remove(id.number) }
+  if episode.is_spent() { @episodes.remove(id.number) }
   @episodes.shrink_if_sparse()
 }
 
@@ -186,7 +179,6 @@ pub fn Store.set_capacity(edit self, capacity: Int) -> Size {
   claim @has_evicted(old self, result)
 
   excess = Size(max(@size() - capacity, 0))
-  @peak_size = max(@peak_size, @size())
   spec arrivals = @arrivals.items()
   for done in 0..excess {
     invariant @arrivals.items() == arrivals[done..]
@@ -199,21 +191,12 @@ pub fn Store.set_capacity(edit self, capacity: Int) -> Size {
     }
 
     // Shrinking now would copy steps that are about to go.
-    evict_step(edit @episodes, @arrivals[0], may_shrink: false)
-    @arrivals.pop_front()
+    evict(edit @episodes, @arrivals.at(0))
+    _ = @arrivals.pop()
   }
 
   @capacity = capacity
-  @episodes.shrink()
-
-  // Moving every step that's left waits until enough have gone to pay for that.
-  is_due = @peak_size - @size() > @size() / 8
-  shrink_episodes(edit @episodes, is_due)
-  if is_due {
-    set_room(edit @arrivals, @arrivals.size)
-    @peak_size = @arrivals.size
-  }
-
+  shrink_after_cut(edit @episodes, edit @arrivals)
   prove every number: Size {
     has_lost(old @episodes, @episodes, number, arrivals[..excess].count_of(number))
   }
@@ -221,83 +204,62 @@ pub fn Store.set_capacity(edit self, capacity: Int) -> Size {
   excess
 }
 
-fn shrink_episodes<Step: Owned>(edit episodes: LeanMap<Episode<Step>>, is_due: Bool) {
+fn shrink_after_cut<Step: Owned>(
+  edit episodes: LeanMap<Episode<Step>>,
+  edit arrivals: LeanQueue<Size>,
+) {
   claim every number: Size { is_kept(old episodes, episodes, number) }
+  claim arrivals.items() == old arrivals.items()
 
-  episodes.edit_each((_, edit episode) => {
-    // One that has lost no step has the room that it would have in a store of any capacity.
-    if is_due and episode.evicted > 0 {
-      episode.shrink_after_cut()
-    } else {
-      episode.shrink_if_sparse()
+  episodes.shrink()
+  if arrivals.has_paid_for_moving() {
+    for _, edit episode in episodes.entries {
+      episode.regrowth.begin(edit episode.steps, lost: episode.evicted)
     }
-  })
+
+    arrivals.shrink()
+  } else {
+    for _, edit episode in episodes.entries { episode.steps.shrink_if_sparse() }
+  }
 }
 
-fn evict_step<Step: Owned>(edit episodes: LeanMap<Episode<Step>>, number: Size, may_shrink: Bool) {
+fn evict<Step: Owned>(edit episodes: LeanMap<Episode<Step>>, number: Size) {
   proved require stored_steps(episodes, number).size > 0
-  claim has_lost(old episodes, episodes, number, 1)
-  claim every other: Size {
-    other == number or identical(episodes.get(other), (old episodes).get(other))
-  }
+  claim has_lost_one(old episodes, episodes, number)
 
-  edit episode = episodes.at(number)
+  edit episode = episodes.entries[number]
   episode.drop_first()
-  if episode.steps.is_empty() and episode.status is not :open {
-    episodes.remove(number)
-  } else if may_shrink {
-    episode.shrink_if_sparse()
-  }
+  if episode.is_spent() { episodes.remove(number) }
 }
 
-fn Episode.push(edit self, take step: Step, is_store_full: Bool) {
+// This doesn't call `evict`, which would cost each append another search of the map.
+fn evict_and_shrink<Step: Owned>(edit episodes: LeanMap<Episode<Step>>, number: Size) {
+  proved require stored_steps(episodes, number).size > 0
+  claim has_lost_one(old episodes, episodes, number)
+
+  edit episode = episodes.entries[number]
+  episode.drop_first()
+  if episode.is_spent() { episodes.remove(number) } else { episode.steps.shrink_if_sparse() }
+  episodes.shrink_if_sparse()
+}
+
+// Whether it's closed and has no steps left, so that the store can forget it.
+fn Episode.is_spent(self) -> Bool { @steps.size() == 0 and @status is not :open }
+
+fn Episode.push(edit self, take step: Step) {
   claim @status == old @status and @evicted == old @evicted
   claim identical(@steps.items(), old @steps.items() + [old step])
 
-  if @evicted + @steps.size == 1 << 56 { out_of_numbers() }
-  if @steps.size >= @peak_size {
-    if @regrowths > 0 { @regrow(is_store_full) } else { @peak_size = @steps.size + 1 }
-  }
-
-  @steps.push_back(step)
-}
-
-// Doubling would undo a cut. An episode's share of a full store mostly just wavers, so it first
-// grows by a tenth a few times. Then it takes the room that it would have had in a new store.
-fn Episode.regrow(edit self, is_store_full: Bool) {
-  require @regrowths > 0
-  claim @holds_the_same(old self)
-
-  @regrowths = if is_store_full { @regrowths - 1 } else { 0 }
-  needed = @steps.size + 1
-  @peak_size = if @regrowths > 0 { needed + needed / 10 } else { room_for(needed) }
-  set_room(edit @steps, @peak_size)
+  if @evicted + @steps.size() == 1 << 56 { out_of_numbers() }
+  @regrowth.make_room(edit @steps)
+  @steps.push(step)
 }
 
 fn Episode.drop_first(edit self) {
-  require @steps.size > 0
+  require @steps.size() > 0, @evicted < 1 << 56
 
-  _ = @steps.pop_front()
+  _ = @steps.pop()
   @evicted += 1
-}
-
-// Without this, each idle episode that once filled the store would keep that much memory.
-fn Episode.shrink_if_sparse(edit self) {
-  claim @holds_the_same(old self)
-
-  if @steps.size <= @peak_size / 4 { @shrink() }
-}
-
-fn Episode.shrink_after_cut(edit self) {
-  claim @holds_the_same(old self)
-
-  @shrink()
-  @regrowths = 4
-}
-
-fn Episode.shrink(edit self) {
-  set_room(edit @steps, @steps.size)
-  @peak_size = @steps.size
 }
 
 // This is the package's only panic. At ten million calls a second, it's two centuries away.
@@ -369,12 +331,23 @@ spec fn has_lost<Step: Owned>(
   count: Int,
 ) -> Bool {
   was = before.get(number) else return not after.has(number)
-  now = after.get(number) else return count == was.steps.size and was.status is not :open
+  now = after.get(number) else return count == was.steps.size() and was.status is not :open
   now.status == was.status
-    and (now.status is :open or now.steps.size > 0)
+    and (now.status is :open or now.steps.size() > 0)
     and now.evicted == was.evicted + count
-    and now.steps.size == was.steps.size - count
+    and now.steps.size() == was.steps.size() - count
     and every at, step in now.steps.items() { identical(step, was.steps.items()[at + count]) }
+}
+
+// This episode has lost its first step, and no other episode has changed.
+spec fn has_lost_one<Step: Owned>(
+  before: LeanMap<Episode<Step>>,
+  after: LeanMap<Episode<Step>>,
+  number: Size,
+) -> Bool {
+  has_lost(before, after, number, 1) and every other: Size {
+    other == number or identical(after.get(other), before.get(other))
+  }
 }
 
 // This episode differs only in its room.

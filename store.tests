@@ -60,7 +60,7 @@ test "the last episode number and the last position can be used" {
   var store = Store<Int>.new(1)
   store.opened = (1 << 56) - 1
   id = store.open()
-  store.episodes.at(id.number).evicted = (1 << 56) - 1
+  store.episodes.entries[id.number].evicted = (1 << 56) - 1
   _ = store.append(id, 7)
   expect id.number == (1 << 56) - 1 and store.step(id, (1 << 56) - 1) == 7
 }

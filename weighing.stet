@@ -199,7 +199,7 @@ fn recut_rows<Step: Owned>(
       extent = store.extent(store.id(number))
       proof episode_can_be_weighed(number, store, after)
       row = recut_row(weights, number, extent, before, after, limit)
-      if row.ranks.count() > 0 { rows.put(number, row) }
+      if row.ranks.count() > 0 { rows.entries[number] = row }
     }
   }
 

@@ -114,7 +114,7 @@ pub fn Weights.set(
 
   if weight == @get(episode, rank) { return }
   @ensure_row(episode, ranks, numbering)
-  @rows.at(episode).set(rank, weight)
+  @rows.entries[episode].set(rank, weight)
   @retotal(episode, numbering)
 }
 
@@ -126,8 +126,8 @@ pub fn Weights.ensure_row(edit self, episode: Size, ranks: Ranks, numbering: Num
 
   if @rows.has(episode) { return }
   proof each_count_can_be_weighed(numbering, @limit)
-  @rows.put(episode, Row(ranks, @limit, _ => 1))
-  proof ones_add_up(@rows.at(episode), ranks.end)
+  @rows.entries[episode] = Row(ranks, @limit, _ => 1)
+  proof ones_add_up(@rows.entries[episode], ranks.end)
   proof totals_fit(@rows, @limit, numbering)
   if @totals is none { @totals = totals_of(@rows, numbering) }
 }
@@ -168,7 +168,7 @@ pub fn Weights.follow_recount(edit self, episode: Size, ranks: Ranks, numbering:
   proof each_count_can_be_weighed(numbering, @limit)
   if ranks.count() == 0 {
     @remove_row(episode)
-  } else if edit @rows.get(episode) is some(row) {
+  } else if edit @rows.entries.get(episode) is some(row) {
     row.slide(ranks, @starting)
   }
 
@@ -249,7 +249,7 @@ fn trim_rows(edit rows: LeanMap<Row>, limit: Int, ranks_of: pure fn(Size) -> Ran
     }
   }
 
-  rows.edit_each((episode, edit row) => row.trim(ranks_of(episode), limit))
+  for episode, edit row in rows.entries { row.trim(ranks_of(episode), limit) }
 }
 
 fn totals_of(rows: LeanMap<Row>, numbering: Numbering) -> Tally? {
