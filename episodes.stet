@@ -8,7 +8,8 @@ pub module
 must only panic explicitly
 must terminate
 
-part windows, weighing, laws, proofs/totals, proofs/carrying, proofs/points, proofs/heaviest
+part windows, weighing, limits, upkeep, laws
+part proofs/totals, proofs/carrying, proofs/points, proofs/heaviest
 
 import random
 import ./numbering { Numbering, finds_every_window, finds_in_order, is_rising }
@@ -76,15 +77,6 @@ pub unique type Ring<Step: Owned> {
     }
   }
 
-// The capacity is less than 1, or is so large that the number of windows might not fit in an Int.
-pub data BadCapacity { capacity: Int, length: Int }
-
-pub BadCapacity is Shown {
-  fn text(self) -> Text {
-    "capacity times window length must be from 1 to 2^63 - 1, but is {@capacity} times {@length}"
-  }
-}
-
 // Makes a ring that holds at most `capacity` steps, of all episodes together.
 pub fn Ring.new(capacity: Int, shape: Shape) -> Ring<Step> fails BadCapacity uses Random {
   claim succeeds == (1 <= capacity * shape.length <= Int.max_value())
@@ -132,7 +124,6 @@ pub fn Ring.set_shape(edit self, shape: Shape) fails BadCapacity | StartingWeigh
   if starting > limit { fail StartingWeightTooLarge { weight: starting, limit } }
 
   @numbering = renumbered(@numbering, @store, shape)
-  proof numbering_can_be_weighed(@numbering, @store, shape)
   rows = recut_rows(@weights, @store, @shape, shape)
   @weights = Weights(limit, starting, rows, @numbering)
   @shape = shape
@@ -166,7 +157,6 @@ pub fn Ring.set_capacity(edit self, capacity: Int) -> ignorable Size
 
   evicted = @store.set_capacity(capacity)
   @numbering = renumbered(@numbering, @store, @shape)
-  proof numbering_can_be_weighed(@numbering, @store, @shape)
   prove every number: Size { can_weigh(ranks_of(number, @store, @shape).count(), limit) } by {
     episode_can_be_weighed(number, @store, @shape)
   }
@@ -254,15 +244,6 @@ pub fn Ring.append(edit self, episode: EpisodeId, take step: Step) fails NotOpen
   @drop_forgotten_episodes()
 }
 
-// The numbering and the weights drop them once they outnumber the rest, which spreads the cost.
-fn Ring.drop_forgotten_episodes(edit self) {
-  if @numbering.episodes.size > 2 * @store.episodes.size() {
-    @numbering = renumbered(@numbering, @store, @shape)
-    proof numbering_can_be_weighed(@numbering, @store, @shape)
-    @weights.follow_renumbering(@numbering)
-  }
-}
-
 // Closes an episode that has reached its true end, which may then be padded.
 pub fn Ring.finish(edit self, episode: EpisodeId) fails NotOpen {
   claim succeeds == ((old self).extent(episode)?.status == :open)
@@ -305,81 +286,4 @@ fn Ring.close(edit self, episode: EpisodeId, status: Status) fails NotOpen {
   proof right_counts_are_limited(@numbering, @store, @shape)
   @store.close(episode, status)
   recount(edit @numbering, edit @weights, episode, @store, @shape)
-}
-
-fn recount<Step: Owned>(
-  edit numbering: Numbering,
-  edit weights: Weights,
-  episode: EpisodeId,
-  store: Store<Step>,
-  shape: Shape,
-) {
-  proved require store.owns(episode) and numbering.episodes.has(episode.number)
-  proved require can_number(store, shape) and others_are_limited(numbering, episode, store, shape)
-  proved require weights.follows(numbering) and weights.limit == limit_for(store.capacity, shape)
-  claim every number: Size {
-    every rank: Int {
-      if ranks_of(number, store, shape).has(rank) {
-        weights.due(number, rank) == (old weights).due(number, rank)
-      }
-    }
-  }
-
-  proof recount_fits(numbering, episode, store, shape)
-  extent = store.extent(episode)
-  numbering.set(episode.number, count_windows(extent, shape))
-  proof count_is_limited(episode.number, store, shape)
-  proof total_can_be_weighed(numbering, store, shape)
-  if weights.are_stored() {
-    weights.follow_recount(episode.number, ranks_in(extent, shape), numbering)
-  }
-}
-
-// Counts each episode's windows afresh, and leaves out the episodes that the store has forgotten.
-fn renumbered<Step: Owned>(stale: Numbering, store: Store<Step>, shape: Shape) -> Numbering {
-  proved require can_number(store, shape)
-  claim every number in result.episodes { stale.episodes.has(number) }
-  claim every number in stale.episodes {
-    store.extent(store.id(number)) is none or result.episodes.has(number)
-  }
-
-  claim has_right_counts(result, store, shape)
-
-  var fresh = Numbering()
-  for at, number in stale.episodes {
-    invariant every kept in fresh.episodes { stale.episodes[..at].has(kept) }
-
-    if store.extent(store.id(number)) is some(extent) {
-      proof next_count_fits(fresh, number, store, shape)
-      fresh.push(number, count_windows(extent, shape))
-    }
-  }
-
-  fresh
-}
-
-spec fn has_right_counts<Step: Owned>(
-  numbering: Numbering,
-  store: Store<Step>,
-  shape: Shape,
-) -> Bool {
-  every at, number in numbering.episodes {
-    numbering.counts()[at] == count_windows(store.extent(store.id(number)), shape)
-  }
-}
-
-spec fn can_number<Step: Owned>(store: Store<Step>, shape: Shape) -> Bool {
-  store.capacity * shape.length <= Int.max_value()
-}
-
-fn count_windows(extent: Extent?, shape: Shape) -> Int {
-  if extent is some(stored) { starts_in(stored, shape).count } else { 0 }
-}
-
-// Each window holds a step, and a step is in at most `length` windows, so this product bounds their
-// number.
-fn check_capacity(capacity: Int, shape: Shape) fails BadCapacity {
-  if capacity < 1 or capacity.checked_mul(shape.length) is none {
-    fail BadCapacity { capacity, length: shape.length }
-  }
 }

@@ -153,23 +153,6 @@ fn rank_of(handle: Handle, extent: Extent?, shape: Shape) -> Int? {
   if handle.length == shape.length { rank_at(extent, shape, handle.start) } else { none }
 }
 
-// This comes before an episode may gain windows. It needs a row for them, unless they'll weigh 1.
-fn Ring.prepare_for_windows(edit self, episode: EpisodeId) {
-  claim every number: Size {
-    every rank: Int {
-      if ranks_of(number, @store, @shape).has(rank) {
-        @weights.due(number, rank) == (old @weights).get(number, rank)
-      } else if number == episode.number and @store.is_open(episode) {
-        @weights.due(number, rank) == old @weights.starting
-      }
-    }
-  }
-
-  if @weights.starting != 1 and @store.is_open(episode) {
-    @weights.ensure_row(episode.number, ranks_in(@extent(episode), @shape), @numbering)
-  }
-}
-
 // Works out the rows for a new shape.
 fn recut_rows<Step: Owned>(
   weights: Weights,
@@ -261,26 +244,6 @@ pub spec fn Ring.carries_weights(self, before: Ring<Step>) -> Bool {
 // Neither the starting weight nor any window's is above `limit`.
 pub spec fn Ring.weighs_at_most(self, limit: Int) -> Bool {
   @starting_weight() <= limit and every handle: Handle { (@weight(handle) else 0) <= limit }
-}
-
-spec fn ranks_of<Step: Owned>(number: Size, store: Store<Step>, shape: Shape) -> Ranks {
-  ranks_in(store.extent(store.id(number)), shape)
-}
-
-// Each row is a stored episode's, and covers just its valid windows.
-spec fn has_right_ranks<Step: Owned>(rows: LeanMap<Row>, store: Store<Step>, shape: Shape) -> Bool {
-  every number: Size {
-    if rows.get(number) is some(row) {
-      store.extent(store.id(number)) is not none and row.ranks == ranks_of(number, store, shape)
-    }
-  }
-}
-
-fn limit_for(capacity: Int, shape: Shape) -> Int {
-  proved require 1 <= capacity * shape.length <= Int.max_value()
-  claim result >= 1
-
-  Int.max_value() / (capacity * shape.length)
 }
 
 fn check_weight(weight: Int, limit: Int) fails BadWeight {
