@@ -15,7 +15,7 @@ import random
 import ./numbering { Numbering, finds_every_window, finds_in_order, is_rising }
 import ./room { LeanMap }
 import ./row { Row, can_weigh }
-import ./shape as shapes { Ranks, rank_at, ranks_in, start_at, starts_in }
+import ./shape as shapes { Ranks, first_rank, rank_of_start, start_of_rank, valid_ranks }
 import ./store as stores { Episode, Store }
 import ./tally { prefix, sum_fits }
 import ./weights { Weights, have_limit, points_are_in_order, rows_fit }
@@ -157,14 +157,16 @@ pub fn Ring.set_capacity(edit self, capacity: Int) -> ignorable Size
 
   evicted = @store.set_capacity(capacity)
   @numbering = renumbered(@numbering, @store, @shape)
-  prove every number: Size { can_weigh(ranks_of(number, @store, @shape).count(), limit) } by {
+  prove every number: Size {
+    can_weigh(ranks_of_episode(number, @store, @shape).count(), limit)
+  } by {
     episode_can_be_weighed(number, @store, @shape)
   }
 
   @weights.follow_new_capacity(
     limit,
     @numbering,
-    number => ranks_in(@store.extent(@store.id(number)), @shape),
+    number => valid_ranks(@store.extent(@store.id(number)), @shape),
   )
   evicted
 }
@@ -276,7 +278,7 @@ fn Ring.close(edit self, episode: EpisodeId, status: Status) fails NotOpen {
     if status is :abandoned
         and (old self).extent(episode) is some(was)
         and @extent(episode) is some(now) {
-      prove ranks_in(now, @shape) == ranks_in(was, @shape)
+      prove valid_ranks(now, @shape) == valid_ranks(was, @shape)
     }
 
     ranks_carry_weights(old self, self)

@@ -20,7 +20,8 @@ pub proof fn every_valid_window_is_numbered(ring: Ring<Int>, episode: EpisodeId,
 
   if ring.extent(episode) is some(extent)
       and ring.numbering.episodes.find(episode.number) is some(at) {
-    offset = (start - starts_in(extent, ring.shape).first) / ring.shape.stride
+    offset =
+      (start + ring.shape.pad_before) / ring.shape.stride - valid_ranks(extent, ring.shape).first
     shapes.no_start_is_missed(extent, ring.shape, start)
     finds_every_window(ring.numbering, at, offset)
   }

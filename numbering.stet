@@ -68,8 +68,8 @@ pub fn Numbering.find(self, index: Int) -> (Size, Int) {
   require 0 <= index < @total()
   claim any at, listed in @episodes { listed == result.0 and 0 <= result.1 < @counts()[at] }
 
-  (row, offset) = @tally.find(index)
-  (@episodes[row], offset)
+  (at, offset) = @tally.find(index)
+  (@episodes[at], offset)
 }
 
 pub proof fn finds_in_order(numbering: Numbering, earlier: Int, later: Int) {

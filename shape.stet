@@ -64,21 +64,6 @@ pub spec fn Shape.allows(self, extent: Extent, start: Int) -> Bool {
     and (extent.first == 0 or start >= extent.first)
 }
 
-// Where an episode's windows start: at `first`, and then `count - 1` more times, a stride apart.
-pub data Starts { first: Int, count: Int } where count >= 0
-
-pub fn starts_in(extent: Extent, shape: Shape) -> Starts {
-  claim never panics
-
-  first = first_rank(extent, shape) * shape.stride - shape.pad_before
-  padded_end = extent.end + if extent.status is :finished { shape.pad_after } else { 0 }
-  slack = padded_end - shape.length - first
-  Starts {
-    first,
-    count: if slack < 0 or extent.first == extent.end { 0 } else { slack / shape.stride + 1 },
-  }
-}
-
 // A window's rank counts the strides from `-pad_before` to its start, so only a new shape changes
 // it. An episode's valid windows have the ranks in `first..end`.
 pub data Ranks { first: Int, end: Int } where 0 <= first <= end
@@ -87,58 +72,71 @@ pub fn Ranks.count(self) -> Int { @end - @first }
 
 pub fn Ranks.has(self, rank: Int) -> Bool { @first <= rank < @end }
 
-pub fn ranks_in(extent: Extent?, shape: Shape) -> Ranks {
+// The ranks of an episode's valid windows. One that has been forgotten has none.
+pub fn valid_ranks(extent: Extent?, shape: Shape) -> Ranks {
+  claim never panics
+
   stored = extent else return Ranks { first: 0, end: 0 }
   first = first_rank(stored, shape)
-  Ranks { first, end: first + starts_in(stored, shape).count }
+  padded_end = stored.end + if stored.status is :finished { shape.pad_after } else { 0 }
+  slack = padded_end - shape.length - start_of_rank(first, shape)
+  count = if slack < 0 or stored.first == stored.end { 0 } else { slack / shape.stride + 1 }
+  Ranks { first, end: first + count }
 }
 
-// Returns the rank of the valid window that starts here, or none if there isn't one.
-pub fn rank_at(extent: Extent?, shape: Shape, start: Int) -> Int? {
-  claim if result is some(found) { start_at(extent, shape, found) == start }
-
-  distance = try start.checked_add(shape.pad_before)
-  rank = distance / shape.stride
-  if distance % shape.stride == 0 and ranks_in(extent, shape).has(rank) { rank } else { none }
-}
-
-// Returns the start of the valid window that has this rank, or none if there isn't one.
-pub fn start_at(extent: Extent?, shape: Shape, rank: Int) -> Int? {
-  if ranks_in(extent, shape).has(rank) { rank * shape.stride - shape.pad_before } else { none }
-}
-
-// The number of windows that eviction has ruled out.
-fn first_rank(extent: Extent, shape: Shape) -> Int {
+// The first rank that eviction hasn't ruled out.
+pub fn first_rank(extent: Extent, shape: Shape) -> Int {
   if extent.first == 0 { 0 } else { (extent.first + shape.pad_before).ceil_div(shape.stride) }
 }
 
-pub proof fn each_start_is_valid(extent: Extent, shape: Shape, offset: Int) {
-  require 0 <= offset < starts_in(extent, shape).count
-  claim shape.allows(extent, starts_in(extent, shape).first + offset * shape.stride)
+pub fn start_of_rank(rank: Int, shape: Shape) -> Int {
+  proved require 0 <= rank * shape.stride <= Int.max_value()
+
+  rank * shape.stride - shape.pad_before
+}
+
+// Returns none unless one of the episode's valid windows starts here.
+pub fn rank_of_start(start: Int, extent: Extent?, shape: Shape) -> Int? {
+  claim if result is some(found) {
+    valid_ranks(extent, shape).has(found) and start_of_rank(found, shape) == start
+  }
+
+  distance = try start.checked_add(shape.pad_before)
+  rank = distance / shape.stride
+  if distance % shape.stride == 0 and valid_ranks(extent, shape).has(rank) { rank } else { none }
+}
+
+pub proof fn each_start_is_valid(extent: Extent, shape: Shape, rank: Int) {
+  require valid_ranks(extent, shape).has(rank)
+  claim shape.allows(extent, start_of_rank(rank, shape))
 }
 
 pub proof fn no_start_is_missed(extent: Extent, shape: Shape, start: Int) {
   require shape.allows(extent, start)
 
-  spec starts = starts_in(extent, shape)
-  spec offset = (start - starts.first) / shape.stride
-  claim 0 <= offset < starts.count and start == starts.first + offset * shape.stride
+  spec rank = (start + shape.pad_before) / shape.stride
+  claim valid_ranks(extent, shape).has(rank) and start == start_of_rank(rank, shape)
 }
 
 // Each window holds a step, and a step is in at most `length` windows.
 pub proof fn steps_limit_windows(extent: Extent, shape: Shape) {
-  claim starts_in(extent, shape).count <= shape.length * (extent.end - extent.first)
+  claim valid_ranks(extent, shape).count() <= shape.length * (extent.end - extent.first)
 }
 
 pub proof fn only_valid_windows_have_ranks(extent: Extent?, shape: Shape, start: Int) {
   require Int.min_value() <= start <= Int.max_value()
-  claim (rank_at(extent, shape, start) is not none)
+  claim (rank_of_start(start, extent, shape) is not none)
     == (extent is some(stored) and shape.allows(stored, start))
 }
 
 pub proof fn eviction_adds_no_window(was: Extent, now: Extent, shape: Shape) {
   require now.first >= was.first, now.end == was.end, now.status == was.status
   claim every rank: Int {
-    if ranks_in(now, shape).has(rank) { ranks_in(was, shape).has(rank) }
+    if valid_ranks(now, shape).has(rank) { valid_ranks(was, shape).has(rank) }
+  } by {
+    if valid_ranks(now, shape).has(rank) {
+      each_start_is_valid(now, shape, rank)
+      no_start_is_missed(was, shape, start_of_rank(rank, shape))
+    }
   }
 }

@@ -1,6 +1,6 @@
 fn starts(shape: Shape, first: Size, end: Size, status: Status) -> List<Int> {
-  found = starts_in(Extent { first, end, status }, shape)
-  List.filled_by(found.count, offset => found.first + offset * shape.stride)
+  ranks = valid_ranks(Extent { first, end, status }, shape)
+  List.filled_by(ranks.count(), offset => start_of_rank(ranks.first + offset, shape))
 }
 
 test "without padding, a window has to fit in its episode" {
@@ -33,12 +33,12 @@ test "a window keeps its rank until it's evicted, and no other start has one" {
   shape = Shape(3, stride: 2, pad_before: 1)
   whole = Extent { first: 0, end: 6, status: :open }
   cut = Extent { first: 2, end: 8, status: :open }
-  expect ranks_in(whole, shape) == Ranks { first: 0, end: 3 }
-  expect ranks_in(cut, shape) == Ranks { first: 2, end: 4 }
-  expect rank_at(whole, shape, -1) == 0 and rank_at(cut, shape, 1) is none
-  expect rank_at(whole, shape, 3) == 2 and rank_at(cut, shape, 3) == 2
-  expect rank_at(none, shape, -1) is none
-  expect rank_at(whole, shape, each(Int.min_value(), -3, -2, 0, 5, Int.max_value())) is none
+  expect valid_ranks(whole, shape) == Ranks { first: 0, end: 3 }
+  expect valid_ranks(cut, shape) == Ranks { first: 2, end: 4 }
+  expect rank_of_start(-1, whole, shape) == 0 and rank_of_start(1, cut, shape) is none
+  expect rank_of_start(3, whole, shape) == 2 and rank_of_start(3, cut, shape) == 2
+  expect rank_of_start(-1, none, shape) is none
+  expect rank_of_start(each(Int.min_value(), -3, -2, 0, 5, Int.max_value()), whole, shape) is none
 }
 
 test "the largest shape doesn't overflow" {

@@ -7,7 +7,7 @@ part of episodes
 fn Ring.prepare_for_windows(edit self, episode: EpisodeId) {
   claim every number: Size {
     every rank: Int {
-      if ranks_of(number, @store, @shape).has(rank) {
+      if ranks_of_episode(number, @store, @shape).has(rank) {
         @weights.due(number, rank) == (old @weights).get(number, rank)
       } else if number == episode.number and @store.is_open(episode) {
         @weights.due(number, rank) == old @weights.starting
@@ -16,7 +16,7 @@ fn Ring.prepare_for_windows(edit self, episode: EpisodeId) {
   }
 
   if @weights.starting != 1 and @store.is_open(episode) {
-    @weights.ensure_row(episode.number, ranks_in(@extent(episode), @shape), @numbering)
+    @weights.ensure_row(episode.number, valid_ranks(@extent(episode), @shape), @numbering)
   }
 }
 
@@ -33,20 +33,18 @@ fn recount<Step: Owned>(
   proved require weights.follows(numbering) and weights.limit == limit_for(store.capacity, shape)
   claim every number: Size {
     every rank: Int {
-      if ranks_of(number, store, shape).has(rank) {
+      if ranks_of_episode(number, store, shape).has(rank) {
         weights.due(number, rank) == (old weights).due(number, rank)
       }
     }
   }
 
   proof recount_fits(numbering, episode, store, shape)
-  extent = store.extent(episode)
-  numbering.set(episode.number, count_windows(extent, shape))
+  ranks = valid_ranks(store.extent(episode), shape)
+  numbering.set(episode.number, ranks.count())
   proof count_is_limited(episode.number, store, shape)
   proof total_can_be_weighed(numbering, store, shape)
-  if weights.are_stored() {
-    weights.follow_recount(episode.number, ranks_in(extent, shape), numbering)
-  }
+  if weights.are_stored() { weights.follow_recount(episode.number, ranks, numbering) }
 }
 
 // Forgotten episodes stay in the numbering until they outnumber the rest, which spreads the cost.
@@ -74,7 +72,7 @@ fn renumbered<Step: Owned>(stale: Numbering, store: Store<Step>, shape: Shape) -
 
     if store.extent(store.id(number)) is some(extent) {
       proof next_count_fits(fresh, number, store, shape)
-      fresh.push(number, count_windows(extent, shape))
+      fresh.push(number, valid_ranks(extent, shape).count())
     }
   }
 
@@ -88,23 +86,20 @@ spec fn has_right_counts<Step: Owned>(
   shape: Shape,
 ) -> Bool {
   every at, number in numbering.episodes {
-    numbering.counts()[at] == count_windows(store.extent(store.id(number)), shape)
+    numbering.counts()[at] == ranks_of_episode(number, store, shape).count()
   }
 }
 
-fn count_windows(extent: Extent?, shape: Shape) -> Int {
-  if extent is some(stored) { starts_in(stored, shape).count } else { 0 }
-}
-
-spec fn ranks_of<Step: Owned>(number: Size, store: Store<Step>, shape: Shape) -> Ranks {
-  ranks_in(store.extent(store.id(number)), shape)
+spec fn ranks_of_episode<Step: Owned>(number: Size, store: Store<Step>, shape: Shape) -> Ranks {
+  valid_ranks(store.extent(store.id(number)), shape)
 }
 
 // Each row is a stored episode's, and covers just its valid windows.
 spec fn has_right_ranks<Step: Owned>(rows: LeanMap<Row>, store: Store<Step>, shape: Shape) -> Bool {
   every number: Size {
     if rows.get(number) is some(row) {
-      store.extent(store.id(number)) is not none and row.ranks == ranks_of(number, store, shape)
+      store.extent(store.id(number)) is not none
+        and row.ranks == ranks_of_episode(number, store, shape)
     }
   }
 }

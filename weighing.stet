@@ -67,7 +67,7 @@ pub fn Ring.weight(self, handle: Handle) -> Int? {
   claim if result is some(weight) { 0 <= weight <= @weight_limit() }
 
   proof shapes.only_valid_windows_have_ranks(@extent(handle.episode), @shape, handle.start)
-  @weights.get(handle.episode.number, try rank_of(handle, @extent(handle.episode), @shape))
+  @weights.get(handle.episode.number, try rank_of_handle(handle, @extent(handle.episode), @shape))
 }
 
 // Returns false, and changes nothing, if `weight(handle)` is none.
@@ -84,8 +84,8 @@ pub fn Ring.set_weight(edit self, handle: Handle, weight: Int) -> ignorable Bool
 
   check_weight(weight, @weight_limit())
   extent = @extent(handle.episode)
-  rank = rank_of(handle, extent, @shape) else return false
-  @weights.set(handle.episode.number, ranks_in(extent, @shape), rank, weight, @numbering)
+  rank = rank_of_handle(handle, extent, @shape) else return false
+  @weights.set(handle.episode.number, valid_ranks(extent, @shape), rank, weight, @numbering)
   true
 }
 
@@ -149,8 +149,8 @@ pub spec fn Ring.is_true_draw(self, draw: Draw<Step>, fill: Fill<Step>) -> Bool 
     and draw.weight > 0
 }
 
-fn rank_of(handle: Handle, extent: Extent?, shape: Shape) -> Int? {
-  if handle.length == shape.length { rank_at(extent, shape, handle.start) } else { none }
+fn rank_of_handle(handle: Handle, extent: Extent?, shape: Shape) -> Int? {
+  if handle.length == shape.length { rank_of_start(handle.start, extent, shape) } else { none }
 }
 
 // Works out the rows for a new shape.
@@ -197,10 +197,10 @@ fn recut_row(
   after: Shape,
   limit: Int,
 ) -> Row {
-  proved require can_weigh(ranks_in(extent, after).count(), limit)
+  proved require can_weigh(valid_ranks(extent, after).count(), limit)
   proved require weights.starting <= limit
     and if before.length == after.length { weights.limit == limit }
-  claim result.ranks == ranks_in(extent, after) and result.limit == limit
+  claim result.ranks == valid_ranks(extent, after) and result.limit == limit
   claim every rank: Int {
     if result.get(rank) is some(weight) {
       weight == recut_weight(weights, number, extent, before, after, rank)
@@ -208,7 +208,7 @@ fn recut_row(
   }
 
   Row(
-    ranks_in(extent, after),
+    valid_ranks(extent, after),
     limit,
     rank => recut_weight(weights, number, extent, before, after, rank),
   )
@@ -224,8 +224,8 @@ fn recut_weight(
   rank: Int,
 ) -> Int {
   if before.length == after.length
-      and start_at(extent, after, rank) is some(start)
-      and rank_at(extent, before, start) is some(was) {
+      and valid_ranks(extent, after).has(rank)
+      and rank_of_start(start_of_rank(rank, after), extent, before) is some(was) {
     weights.get(number, was)
   } else {
     weights.starting

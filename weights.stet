@@ -181,31 +181,33 @@ pub fn Weights.follow_new_capacity(
   edit self,
   limit: Int,
   numbering: Numbering,
-  ranks_of: pure fn(Size) -> Ranks,
+  kept_ranks: pure fn(Size) -> Ranks,
 ) {
   require @starting <= limit
   proved require can_weigh(numbering.total(), limit)
-  proved require every episode: Size { can_weigh(ranks_of(episode).count(), limit) }
+  proved require every episode: Size { can_weigh(kept_ranks(episode).count(), limit) }
   proved require every episode: Size {
     every rank: Int { @get(episode, rank) <= limit }
   }
 
   proved require every at, listed in numbering.episodes {
-    numbering.counts()[at] == ranks_of(listed).count()
+    numbering.counts()[at] == kept_ranks(listed).count()
   }
 
   claim @limit == limit and @follows(numbering)
   claim every episode: Size {
-    if @rows.get(episode) is some(row) { row.ranks == ranks_of(episode) and row.ranks.count() > 0 }
+    if @rows.get(episode) is some(row) {
+      row.ranks == kept_ranks(episode) and row.ranks.count() > 0
+    }
   }
 
   claim every episode: Size {
     every rank: Int {
-      if ranks_of(episode).has(rank) { @get(episode, rank) == (old self).get(episode, rank) }
+      if kept_ranks(episode).has(rank) { @get(episode, rank) == (old self).get(episode, rank) }
     }
   }
 
-  trim_rows(edit @rows, limit, ranks_of)
+  trim_rows(edit @rows, limit, kept_ranks)
   @rows.retain(row => row.ranks.count() > 0)
   @rows.shrink()
   @limit = limit
@@ -235,21 +237,21 @@ fn Weights.remove_row(edit self, episode: Size) {
   if @rows.remove(episode) { @rows.shrink_if_sparse() }
 }
 
-fn trim_rows(edit rows: LeanMap<Row>, limit: Int, ranks_of: pure fn(Size) -> Ranks) {
-  proved require every episode: Size { can_weigh(ranks_of(episode).count(), limit) }
+fn trim_rows(edit rows: LeanMap<Row>, limit: Int, kept_ranks: pure fn(Size) -> Ranks) {
+  proved require every episode: Size { can_weigh(kept_ranks(episode).count(), limit) }
   proved require every _, row in rows.entries {
     every rank: Int { (row.get(rank) else 1) <= limit }
   }
 
   claim every episode: Size {
     if (old rows).get(episode) is some(was) {
-      rows.get(episode) is some(row) and row.is_trimmed(was, ranks_of(episode), limit)
+      rows.get(episode) is some(row) and row.is_trimmed(was, kept_ranks(episode), limit)
     } else {
       not rows.has(episode)
     }
   }
 
-  for episode, edit row in rows.entries { row.trim(ranks_of(episode), limit) }
+  for episode, edit row in rows.entries { row.trim(kept_ranks(episode), limit) }
 }
 
 fn totals_of(rows: LeanMap<Row>, numbering: Numbering) -> Tally? {

@@ -115,10 +115,10 @@ pub spec fn Ring.pads_only_true_ends(self, window: Window<Step>) -> Bool {
 
 // This isn't generic, so its guards are proved once. In `locate`, a user's release rejected them.
 fn nth_handle(episode: EpisodeId, extent: Extent?, shape: Shape, offset: Int) -> Handle {
-  proved require 0 <= offset < count_windows(extent, shape)
+  proved require 0 <= offset < valid_ranks(extent, shape).count()
 
   stored = extent else never
-  start = starts_in(stored, shape).first + offset * shape.stride
+  start = start_of_rank(first_rank(stored, shape) + offset, shape)
   length = shape.length
   Handle { episode, start, length, first: max(start, 0), end: min(start + length, stored.end) }
 }

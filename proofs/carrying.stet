@@ -6,9 +6,9 @@ proof fn ranks_carry_weights<Step: Owned>(before: Ring<Step>, after: Ring<Step>)
   require after.shape == before.shape, after.store.tag == before.store.tag
   require every number: Size {
     every rank: Int {
-      if ranks_of(number, after.store, after.shape).has(rank) {
+      if ranks_of_episode(number, after.store, after.shape).has(rank) {
         after.weights.due(number, rank)
-          == if ranks_of(number, before.store, before.shape).has(rank) {
+          == if ranks_of_episode(number, before.store, before.shape).has(rank) {
             before.weights.get(number, rank)
           } else {
             before.weights.starting
@@ -25,7 +25,7 @@ proof fn ranks_carry_weights<Step: Owned>(before: Ring<Step>, after: Ring<Step>)
 proof fn valid_windows_have_their_due<Step: Owned>(ring: Ring<Step>) {
   claim every number: Size {
     every rank: Int {
-      if ranks_of(number, ring.store, ring.shape).has(rank) {
+      if ranks_of_episode(number, ring.store, ring.shape).has(rank) {
         ring.weights.get(number, rank) == ring.weights.due(number, rank)
       }
     }
@@ -51,8 +51,8 @@ proof fn only_one_episode_gains<Step: Owned>(
 
   claim every number: Size {
     every rank: Int {
-      if before.id(number) != episode and ranks_of(number, after, shape).has(rank) {
-        ranks_of(number, before, shape).has(rank)
+      if before.id(number) != episode and ranks_of_episode(number, after, shape).has(rank) {
+        ranks_of_episode(number, before, shape).has(rank)
       }
     }
   } by {
@@ -76,7 +76,7 @@ spec fn is_recut<Step: Owned>(
 ) -> Bool {
   extent = store.extent(store.id(number))
   every rank: Int {
-    if ranks_in(extent, after).has(rank) {
+    if valid_ranks(extent, after).has(rank) {
       (rows.get(number)?.get(rank) else 1)
         == recut_weight(weights, number, extent, before, after, rank)
     }

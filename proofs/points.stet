@@ -5,7 +5,7 @@ part of episodes
 proof fn nth_handle_has_nth_weight<Step: Owned>(ring: Ring<Step>, number: Size, offset: Int) {
   spec episode = ring.store.id(number)
 
-  require 0 <= offset < count_windows(ring.extent(episode), ring.shape)
+  require 0 <= offset < valid_ranks(ring.extent(episode), ring.shape).count()
 
   claim ring.weight(nth_handle(episode, ring.extent(episode), ring.shape, offset))
     == ring.weights.nth(number, offset)
@@ -14,9 +14,9 @@ proof fn nth_handle_has_nth_weight<Step: Owned>(ring: Ring<Step>, number: Size, 
 }
 
 proof fn nth_handle_has_nth_rank(episode: EpisodeId, extent: Extent?, shape: Shape, offset: Int) {
-  require 0 <= offset < count_windows(extent, shape)
-  claim rank_of(nth_handle(episode, extent, shape, offset), extent, shape)
-    == ranks_in(extent, shape).first + offset
+  require 0 <= offset < valid_ranks(extent, shape).count()
+  claim rank_of_handle(nth_handle(episode, extent, shape, offset), extent, shape)
+    == valid_ranks(extent, shape).first + offset
 }
 
 proof fn an_index_has_nth_weight(ring: Ring<Int>, at: Int, offset: Int) {

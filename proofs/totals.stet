@@ -20,7 +20,7 @@ spec fn others_are_limited<Step: Owned>(
 }
 
 proof fn count_is_limited<Step: Owned>(number: Size, store: Store<Step>, shape: Shape) {
-  claim count_windows(store.extent(store.id(number)), shape) <= most_windows(number, store, shape)
+  claim ranks_of_episode(number, store, shape).count() <= most_windows(number, store, shape)
 
   if store.extent(store.id(number)) is some(extent) { shapes.steps_limit_windows(extent, shape) }
 }
@@ -84,7 +84,7 @@ proof fn recount_fits<Step: Owned>(
   require store.owns(episode), can_number(store, shape)
   require others_are_limited(numbering, episode, store, shape)
 
-  spec count = count_windows(store.extent(episode), shape)
+  spec count = valid_ranks(store.extent(episode), shape).count()
   claim every at, number in numbering.episodes {
     if number == episode.number { sum_fits(numbering.counts().with_item_at(at, count)) }
   } by {
@@ -102,7 +102,7 @@ proof fn next_count_fits<Step: Owned>(
   require can_number(store, shape), has_right_counts(numbering, store, shape)
   require every number in numbering.episodes { number < next }
 
-  spec counts = numbering.counts() + [count_windows(store.extent(store.id(next)), shape)]
+  spec counts = numbering.counts() + [ranks_of_episode(next, store, shape).count()]
   claim sum_fits(counts)
 
   count_is_limited(next, store, shape)
@@ -117,7 +117,7 @@ proof fn windows_can_be_weighed(windows: Int, capacity: Int, shape: Shape) {
 proof fn episode_can_be_weighed<Step: Owned>(number: Size, store: Store<Step>, shape: Shape) {
   require can_number(store, shape)
 
-  spec count = ranks_of(number, store, shape).count()
+  spec count = ranks_of_episode(number, store, shape).count()
   claim can_weigh(count, limit_for(store.capacity, shape))
 
   windows_can_be_weighed(count, store.capacity, shape)
