@@ -8,7 +8,7 @@ pub module
 must only panic explicitly
 must terminate
 
-part windows, weighing, limits, upkeep, laws
+part windows, weight_calls, limits, upkeep, laws
 part proofs/totals, proofs/carrying, proofs/points, proofs/heaviest
 
 import random
@@ -18,7 +18,7 @@ import ./row { Row, can_weigh }
 import ./shape as shapes { Ranks, first_rank, rank_of_start, start_of_rank, valid_ranks }
 import ./store as stores { Episode, Store }
 import ./tally { prefix, sum_fits }
-import ./weights { Weights, have_limit, points_are_in_order, rows_fit }
+import ./weight_table { WeightTable, have_limit, points_are_in_order, rows_fit }
 
 pub type Shape = shapes.Shape
 pub type BadShape = shapes.BadShape
@@ -34,7 +34,7 @@ pub unique type Ring<Step: Owned> {
   pub readonly shape: Shape,
   store: Store<Step>,
   numbering: Numbering,
-  weights: Weights,
+  weights: WeightTable,
 }
   claim can_number(@store, @shape)
   // The numbering is never out of date.
@@ -88,7 +88,8 @@ pub fn Ring.new(capacity: Int, shape: Shape) -> Ring<Step> fails BadCapacity use
 
   check_capacity(capacity, shape)
   numbering = Numbering()
-  weights = Weights(limit_for(capacity, shape), starting: 1, rows: LeanMap(), numbering: numbering)
+  weights =
+    WeightTable(limit_for(capacity, shape), starting: 1, rows: LeanMap(), numbering: numbering)
   Ring { shape, store: Store.new(capacity), numbering, weights }
 }
 
@@ -125,7 +126,7 @@ pub fn Ring.set_shape(edit self, shape: Shape) fails BadCapacity | StartingWeigh
 
   @numbering = renumbered(@numbering, @store, shape)
   rows = recut_rows(@weights, @store, @shape, shape)
-  @weights = Weights(limit, starting, rows, @numbering)
+  @weights = WeightTable(limit, starting, rows, @numbering)
   @shape = shape
 }
 

@@ -23,7 +23,7 @@ fn Ring.prepare_for_windows(edit self, episode: EpisodeId) {
 // Catches up with a change to one episode's steps or status.
 fn recount<Step: Owned>(
   edit numbering: Numbering,
-  edit weights: Weights,
+  edit weights: WeightTable,
   episode: EpisodeId,
   store: Store<Step>,
   shape: Shape,

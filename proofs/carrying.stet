@@ -68,7 +68,7 @@ proof fn only_one_episode_gains<Step: Owned>(
 // Under the new shape, `rows` gives each of this episode's windows the weight that it should have.
 spec fn is_recut<Step: Owned>(
   rows: LeanMap<Row>,
-  weights: Weights,
+  weights: WeightTable,
   number: Size,
   store: Store<Step>,
   before: Shape,

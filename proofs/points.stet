@@ -1,4 +1,5 @@
-// Why the points that Weights works out, by episode and then by row, are sums over the indexes.
+// Why the points that the weight table works out, by episode and then by row, are sums over the
+// indexes.
 
 part of episodes
 

@@ -1,6 +1,6 @@
 // Why the episodes' total weights add up to an Int. None is more than the limit for each window.
 
-part of weights
+part of weight_table
 
 spec fn true_totals(rows: LeanMap<Row>, numbering: Numbering) -> [Int] {
   opaque

@@ -1,4 +1,5 @@
-// The calls that weigh a ring's windows, and draw them by weight.
+// The calls that weigh a ring's windows, and draw them by weight. weight_table.stet stores the
+// weights.
 
 part of episodes
 
@@ -155,7 +156,7 @@ fn rank_of_handle(handle: Handle, extent: Extent?, shape: Shape) -> Int? {
 
 // Works out the rows for a new shape.
 fn recut_rows<Step: Owned>(
-  weights: Weights,
+  weights: WeightTable,
   store: Store<Step>,
   before: Shape,
   after: Shape,
@@ -190,7 +191,7 @@ fn recut_rows<Step: Owned>(
 }
 
 fn recut_row(
-  weights: Weights,
+  weights: WeightTable,
   number: Size,
   extent: Extent?,
   before: Shape,
@@ -216,7 +217,7 @@ fn recut_row(
 
 // The weight of the window that has this rank under the new shape.
 fn recut_weight(
-  weights: Weights,
+  weights: WeightTable,
   number: Size,
   extent: Extent?,
   before: Shape,

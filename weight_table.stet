@@ -1,6 +1,7 @@
-// The weights of a ring's windows, by episode number and rank. They follow the ring's Numbering.
+// Stores the weights of a ring's windows, by episode number and rank. It follows the ring's
+// Numbering, and never changes it. The calls that users make are in weight_calls.stet.
 
-part proofs/weight_totals
+part specs/weight_table, proofs/weight_totals
 
 import ./numbering { Numbering }
 import ./room { LeanMap }
@@ -10,7 +11,7 @@ import ./tally { Tally, prefix, prefix_grows, sum_fits }
 
 // An episode with no row has windows that all weigh 1. So until a weight changes, nothing is stored
 // here, and the numbering's own counts serve as the episodes' totals.
-pub type Weights {
+pub type WeightTable {
   pub readonly limit: Int,
   pub readonly starting: Int,
   pub readonly rows: LeanMap<Row>,
@@ -21,43 +22,47 @@ pub type Weights {
   claim every pub method except [follow_new_capacity] { @limit == old @limit }
   claim every pub method except [set_starting] { @starting == old @starting }
 
-pub fn Weights.new(
+pub fn WeightTable.new(
   limit: Int,
   starting: Int,
   take rows: LeanMap<Row>,
   numbering: Numbering,
-) -> Weights {
+) -> WeightTable {
   require 0 <= starting <= limit
   proved require have_limit(rows, limit) and rows_fit(rows, limit, numbering)
   claim result.follows(numbering) and result.limit == limit and result.starting == starting
   claim identical(result.rows, old rows)
 
   proof totals_fit(rows, limit, numbering)
-  Weights { limit, starting, totals: totals_of(rows, numbering), rows }
+  WeightTable { limit, starting, totals: totals_of(rows, numbering), rows }
 }
 
-pub fn Weights.duplicate(self) -> Weights { Weights { ..self, rows: @rows.duplicate() } }
+pub fn WeightTable.duplicate(self) -> WeightTable {
+  WeightTable { ..self, rows: @rows.duplicate() }
+}
 
-pub fn Weights.set_starting(edit self, weight: Int) {
+pub fn WeightTable.set_starting(edit self, weight: Int) {
   require 0 <= weight <= @limit
 
   @starting = weight
 }
 
-pub fn Weights.total(self, numbering: Numbering) -> Int { @totals?.total else numbering.total() }
+pub fn WeightTable.total(self, numbering: Numbering) -> Int {
+  @totals?.total else numbering.total()
+}
 
 // If not, every window weighs 1, and a recount leaves nothing to catch up with.
-pub fn Weights.are_stored(self) -> Bool { @totals is not none }
+pub fn WeightTable.are_stored(self) -> Bool { @totals is not none }
 
 // The weight of a valid window.
-pub fn Weights.get(self, episode: Size, rank: Int) -> Int {
+pub fn WeightTable.get(self, episode: Size, rank: Int) -> Int {
   claim 0 <= result <= max(@limit, 1)
 
   @rows.get(episode)?.get(rank) else 1
 }
 
 // The largest of the starting weight and those in the rows.
-pub fn Weights.heaviest(self) -> Int {
+pub fn WeightTable.heaviest(self) -> Int {
   claim @starting <= result <= @limit
   claim every episode: Size {
     every rank: Int { @get(episode, rank) <= max(result, 1) }
@@ -80,7 +85,7 @@ pub fn Weights.heaviest(self) -> Int {
 }
 
 // Returns the episode that has this point, and how many of its windows come before the point's.
-pub fn Weights.find(self, point: Int, numbering: Numbering) -> (Size, Int) {
+pub fn WeightTable.find(self, point: Int, numbering: Numbering) -> (Size, Int) {
   require 0 <= point < @total(numbering)
   proved require @follows(numbering)
   claim any at, listed in numbering.episodes {
@@ -97,7 +102,7 @@ pub fn Weights.find(self, point: Int, numbering: Numbering) -> (Size, Int) {
 }
 
 // Sets the weight of one of an episode's windows, which have these `ranks`.
-pub fn Weights.set(
+pub fn WeightTable.set(
   edit self,
   episode: Size,
   ranks: Ranks,
@@ -119,7 +124,7 @@ pub fn Weights.set(
 }
 
 // Gives an episode a row if it has none, which changes no weight.
-pub fn Weights.ensure_row(edit self, episode: Size, ranks: Ranks, numbering: Numbering) {
+pub fn WeightTable.ensure_row(edit self, episode: Size, ranks: Ranks, numbering: Numbering) {
   proved require @follows(numbering) and @has_windows(episode, ranks, numbering)
   claim @follows(numbering) and @has_changed_only(old self, episode, ranks) and @rows.has(episode)
   claim every rank: Int { @get(episode, rank) == (old self).get(episode, rank) }
@@ -133,7 +138,7 @@ pub fn Weights.ensure_row(edit self, episode: Size, ranks: Ranks, numbering: Num
 }
 
 // Adds an episode that has no windows yet, both here and to the numbering.
-pub fn Weights.add_episode(edit self, episode: Size, edit numbering: Numbering) {
+pub fn WeightTable.add_episode(edit self, episode: Size, edit numbering: Numbering) {
   proved require @follows(numbering) and not @rows.has(episode)
   proved require every listed in numbering.episodes { listed < episode }
   claim @follows(numbering) and identical(@rows, old @rows)
@@ -145,7 +150,7 @@ pub fn Weights.add_episode(edit self, episode: Size, edit numbering: Numbering) 
 }
 
 // Catches up with a numbering that has dropped its forgotten episodes.
-pub fn Weights.follow_renumbering(edit self, numbering: Numbering) {
+pub fn WeightTable.follow_renumbering(edit self, numbering: Numbering) {
   proved require rows_fit(@rows, @limit, numbering)
   claim @follows(numbering) and identical(@rows, old @rows)
 
@@ -155,7 +160,7 @@ pub fn Weights.follow_renumbering(edit self, numbering: Numbering) {
 
 // Catches up with a numbering that has recounted an episode, whose windows now have these `ranks`.
 // Its new windows take the starting weight if it has a row.
-pub fn Weights.follow_recount(edit self, episode: Size, ranks: Ranks, numbering: Numbering) {
+pub fn WeightTable.follow_recount(edit self, episode: Size, ranks: Ranks, numbering: Numbering) {
   proved require @follows_except(episode, numbering) and is_counted(episode, ranks, numbering)
   claim @follows(numbering) and @has_changed_only(old self, episode, ranks)
   claim @rows.has(episode) == ((old @rows).has(episode) and ranks.count() > 0)
@@ -177,7 +182,7 @@ pub fn Weights.follow_recount(edit self, episode: Size, ranks: Ranks, numbering:
 
 // Catches up with a new capacity, which gives a new limit and can only have taken windows away.
 // The rows change in place, so that at most one of them is ever held twice.
-pub fn Weights.follow_new_capacity(
+pub fn WeightTable.follow_new_capacity(
   edit self,
   limit: Int,
   numbering: Numbering,
@@ -215,7 +220,7 @@ pub fn Weights.follow_new_capacity(
   @totals = totals_of(@rows, numbering)
 }
 
-fn Weights.retotal(edit self, episode: Size, numbering: Numbering) {
+fn WeightTable.retotal(edit self, episode: Size, numbering: Numbering) {
   proved require @follows_except(episode, numbering) and rows_fit(@rows, @limit, numbering)
   proved require numbering.episodes.has(episode)
   claim @follows(numbering) and identical(@rows, old @rows)
@@ -228,7 +233,7 @@ fn Weights.retotal(edit self, episode: Size, numbering: Numbering) {
   }
 }
 
-fn Weights.remove_row(edit self, episode: Size) {
+fn WeightTable.remove_row(edit self, episode: Size) {
   claim not @rows.has(episode)
   claim every other: Size {
     other == episode or identical(@rows.get(other), (old @rows).get(other))
@@ -282,107 +287,4 @@ fn total_at(at: Int, rows: LeanMap<Row>, numbering: Numbering) -> Int {
   claim result >= 0
 
   rows.get(numbering.episodes[at])?.total() else numbering.count_at(at)
-}
-
-// What a window with this rank weighs, or would weigh if a recount found it valid.
-pub spec fn Weights.due(self, episode: Size, rank: Int) -> Int {
-  opaque
-
-  if @rows.get(episode) is some(row) { row.get(rank) else @starting } else { 1 }
-}
-
-// The weight of the window that has `offset` others before it in its episode.
-pub spec fn Weights.nth(self, episode: Size, offset: Int) -> Int {
-  if @rows.get(episode) is some(row) and 0 <= offset < row.ranks.count() {
-    @get(episode, row.ranks.first + offset)
-  } else {
-    1
-  }
-}
-
-// Where the points of `numbering.episodes[at]` begin.
-pub spec fn Weights.episode_point(self, at: Int, numbering: Numbering) -> Int {
-  if @totals is some(totals) { prefix(totals.counts, at) } else { numbering.first_index(at) }
-}
-
-// Where that episode's points go on after its first `offset` windows.
-pub spec fn Weights.first_point(self, at: Int, offset: Int, numbering: Numbering) -> Int {
-  require 0 <= at < numbering.episodes.size
-
-  within = if @rows.get(numbering.episodes[at]) is some(row) {
-    row.first_point(row.ranks.first + offset)
-  } else {
-    offset
-  }
-
-  @episode_point(at, numbering) + within
-}
-
-// The rows and the totals are up to date with this numbering.
-pub spec fn Weights.follows(self, numbering: Numbering) -> Bool { @follows_except(-1, numbering) }
-
-pub spec fn Weights.follows_except(self, stale: Int, numbering: Numbering) -> Bool {
-  can_weigh(numbering.total(), @limit)
-    and if @totals is some(totals) {
-      totals.counts.size == numbering.episodes.size and every at, listed in numbering.episodes {
-        listed == stale
-          or (row_fits(at, @rows, numbering)
-            and totals.counts[at] == total_at(at, @rows, numbering))
-      }
-    }
-}
-
-// Each row has as many weights as its episode has windows, and all of them can be added up.
-pub spec fn rows_fit(rows: LeanMap<Row>, limit: Int, numbering: Numbering) -> Bool {
-  can_weigh(numbering.total(), limit)
-    and every at, _ in numbering.episodes { row_fits(at, rows, numbering) }
-}
-
-spec fn row_fits(at: Int, rows: LeanMap<Row>, numbering: Numbering) -> Bool {
-  require 0 <= at < numbering.episodes.size
-
-  if rows.get(numbering.episodes[at]) is some(row) { row.ranks.count() == numbering.counts()[at] }
-}
-
-pub spec fn have_limit(rows: LeanMap<Row>, limit: Int) -> Bool {
-  every episode: Size {
-    if rows.get(episode) is some(row) { row.limit == limit }
-  }
-}
-
-pub spec fn is_counted(episode: Size, ranks: Ranks, numbering: Numbering) -> Bool {
-  numbering.episodes.has(episode) and every at, listed in numbering.episodes {
-    if listed == episode { numbering.counts()[at] == ranks.count() }
-  }
-}
-
-pub spec fn Weights.has_windows(self, episode: Size, ranks: Ranks, numbering: Numbering) -> Bool {
-  is_counted(episode, ranks, numbering)
-    and if @rows.get(episode) is some(row) { row.ranks == ranks }
-}
-
-// No other episode's row has changed, and if this one has a row, it has these ranks.
-pub spec fn Weights.has_changed_only(self, before: Weights, episode: Size, ranks: Ranks) -> Bool {
-  (if @rows.get(episode) is some(row) { row.ranks == ranks }) and every other: Size {
-    other == episode or identical(@rows.get(other), before.rows.get(other))
-  }
-}
-
-// An episode's windows lie end to end, from its own first point to the next episode's.
-pub proof fn points_are_in_order(weights: Weights, at: Int, offset: Int, numbering: Numbering) {
-  require weights.follows(numbering), 0 <= at < numbering.episodes.size
-  require 0 <= offset <= numbering.counts()[at]
-
-  spec point = weights.first_point(at, offset, numbering)
-  claim if offset == 0 { point == weights.episode_point(at, numbering) }
-  claim if offset == numbering.counts()[at] {
-    point == weights.episode_point(at + 1, numbering)
-  } else {
-    weights.first_point(at, offset + 1, numbering)
-      == point + weights.nth(numbering.episodes[at], offset)
-  }
-
-  if weights.rows.get(numbering.episodes[at]) is some(row) {
-    points_are_in_a_row(row, row.ranks.first + offset)
-  }
 }
