@@ -18,7 +18,7 @@ import ./row { Row, can_weigh }
 import ./shape as shapes { Ranks, first_rank, rank_of_start, start_of_rank, valid_ranks }
 import ./store as stores { Episode, Store }
 import ./tally { prefix, sum_fits }
-import ./weight_table { WeightTable, have_limit, points_are_in_order, rows_fit }
+import ./weight_table { WeightTable, points_are_in_order }
 
 pub type Shape = shapes.Shape
 pub type BadShape = shapes.BadShape
@@ -87,10 +87,8 @@ pub fn Ring.new(capacity: Int, shape: Shape) -> Ring<Step> fails BadCapacity use
   claim if succeeds { result.starting_weight() == 1 }
 
   check_capacity(capacity, shape)
-  numbering = Numbering()
-  weights =
-    WeightTable(limit_for(capacity, shape), starting: 1, rows: LeanMap(), numbering: numbering)
-  Ring { shape, store: Store.new(capacity), numbering, weights }
+  weights = WeightTable(limit_for(capacity, shape))
+  Ring { shape, store: Store.new(capacity), numbering: Numbering(), weights }
 }
 
 // Makes another ring with the same steps, windows and weights. It has its own handles and
@@ -125,8 +123,13 @@ pub fn Ring.set_shape(edit self, shape: Shape) fails BadCapacity | StartingWeigh
   if starting > limit { fail StartingWeightTooLarge { weight: starting, limit } }
 
   @numbering = renumbered(@numbering, @store, shape)
-  rows = recut_rows(@weights, @store, @shape, shape)
-  @weights = WeightTable(limit, starting, rows, @numbering)
+  @weights.follow_new_shape(
+    limit,
+    @numbering,
+    @shape,
+    shape,
+    number => @store.extent(@store.id(number)),
+  )
   @shape = shape
 }
 

@@ -154,85 +154,6 @@ fn rank_of_handle(handle: Handle, extent: Extent?, shape: Shape) -> Int? {
   if handle.length == shape.length { rank_of_start(handle.start, extent, shape) } else { none }
 }
 
-// Works out the rows for a new shape.
-fn recut_rows<Step: Owned>(
-  weights: WeightTable,
-  store: Store<Step>,
-  before: Shape,
-  after: Shape,
-) -> LeanMap<Row> {
-  proved require can_number(store, before) and weights.limit == limit_for(store.capacity, before)
-  proved require can_number(store, after) and weights.starting <= limit_for(store.capacity, after)
-  claim have_limit(result, limit_for(store.capacity, after))
-    and has_right_ranks(result, store, after)
-  claim every number: Size { is_recut(result, weights, number, store, before, after) }
-
-  limit = limit_for(store.capacity, after)
-  var rows = LeanMap<Row>.new()
-  for number, _ in store.episodes.entries {
-    invariant have_limit(rows, limit) and has_right_ranks(rows, store, after)
-    invariant every done: Size {
-      if _rest.has(done) {
-        not rows.has(done)
-      } else {
-        is_recut(rows, weights, done, store, before, after)
-      }
-    }
-
-    if weights.starting != 1 or (before.length == after.length and weights.rows.has(number)) {
-      extent = store.extent(store.id(number))
-      proof episode_can_be_weighed(number, store, after)
-      row = recut_row(weights, number, extent, before, after, limit)
-      if row.ranks.count() > 0 { rows.entries[number] = row }
-    }
-  }
-
-  rows
-}
-
-fn recut_row(
-  weights: WeightTable,
-  number: Size,
-  extent: Extent?,
-  before: Shape,
-  after: Shape,
-  limit: Int,
-) -> Row {
-  proved require can_weigh(valid_ranks(extent, after).count(), limit)
-  proved require weights.starting <= limit
-    and if before.length == after.length { weights.limit == limit }
-  claim result.ranks == valid_ranks(extent, after) and result.limit == limit
-  claim every rank: Int {
-    if result.get(rank) is some(weight) {
-      weight == recut_weight(weights, number, extent, before, after, rank)
-    }
-  }
-
-  Row(
-    valid_ranks(extent, after),
-    limit,
-    rank => recut_weight(weights, number, extent, before, after, rank),
-  )
-}
-
-// The weight of the window that has this rank under the new shape.
-fn recut_weight(
-  weights: WeightTable,
-  number: Size,
-  extent: Extent?,
-  before: Shape,
-  after: Shape,
-  rank: Int,
-) -> Int {
-  if before.length == after.length
-      and valid_ranks(extent, after).has(rank)
-      and rank_of_start(start_of_rank(rank, after), extent, before) is some(was) {
-    weights.get(number, was)
-  } else {
-    weights.starting
-  }
-}
-
 // Each valid window has the weight that it had, or the starting weight if it wasn't valid before.
 pub spec fn Ring.carries_weights(self, before: Ring<Step>) -> Bool {
   every handle: Handle {

@@ -6,7 +6,7 @@ part specs/weight_table, proofs/weight_totals
 import ./numbering { Numbering }
 import ./room { LeanMap }
 import ./row { Row, can_weigh, ones_add_up, points_are_in_a_row }
-import ./shape { Ranks }
+import ./shape { Extent, Ranks, Shape, rank_of_start, start_of_rank, valid_ranks }
 import ./tally { Tally, prefix, prefix_grows, sum_fits }
 
 // An episode with no row has windows that all weigh 1. So until a weight changes, nothing is stored
@@ -19,22 +19,13 @@ pub type WeightTable {
 } where 0 <= starting <= limit
   claim have_limit(@rows, @limit)
   claim @totals is not none or @rows.size() == 0
-  claim every pub method except [follow_new_capacity] { @limit == old @limit }
+  claim every pub method except [follow_new_shape, follow_new_capacity] { @limit == old @limit }
   claim every pub method except [set_starting] { @starting == old @starting }
 
-pub fn WeightTable.new(
-  limit: Int,
-  starting: Int,
-  take rows: LeanMap<Row>,
-  numbering: Numbering,
-) -> WeightTable {
-  require 0 <= starting <= limit
-  proved require have_limit(rows, limit) and rows_fit(rows, limit, numbering)
-  claim result.follows(numbering) and result.limit == limit and result.starting == starting
-  claim identical(result.rows, old rows)
+pub fn WeightTable.new(limit: Int) -> WeightTable {
+  require limit >= 1
 
-  proof totals_fit(rows, limit, numbering)
-  WeightTable { limit, starting, totals: totals_of(rows, numbering), rows }
+  WeightTable { limit, starting: 1, rows: LeanMap(), totals: none }
 }
 
 pub fn WeightTable.duplicate(self) -> WeightTable {
@@ -178,6 +169,104 @@ pub fn WeightTable.follow_recount(edit self, episode: Size, ranks: Ranks, number
   }
 
   @retotal(episode, numbering)
+}
+
+// Catches up with a new shape, which gives a new limit and new ranks.
+pub fn WeightTable.follow_new_shape(
+  edit self,
+  limit: Int,
+  numbering: Numbering,
+  before: Shape,
+  after: Shape,
+  extent_of: pure fn(Size) -> Extent?,
+) {
+  require @starting <= limit
+  proved require can_weigh(numbering.total(), limit)
+  proved require if before.length == after.length { @limit == limit }
+  proved require every at, listed in numbering.episodes {
+    numbering.counts()[at] == valid_ranks(extent_of(listed), after).count()
+  }
+
+  claim @limit == limit and @follows(numbering)
+  claim every episode: Size {
+    if @rows.get(episode) is some(row) {
+      row.ranks == valid_ranks(extent_of(episode), after) and row.ranks.count() > 0
+    }
+  }
+
+  claim every episode in numbering.episodes {
+    is_reshaped(@rows, old self, episode, extent_of(episode), before, after)
+  }
+
+  proof each_count_can_be_weighed(numbering, limit)
+  var rows = LeanMap<Row>.new()
+  for at, episode in numbering.episodes {
+    invariant have_limit(rows, limit) and every number: Size {
+      if rows.get(number) is some(row) {
+        numbering.episodes[..at].has(number)
+          and row.ranks == valid_ranks(extent_of(number), after)
+          and row.ranks.count() > 0
+      }
+    }
+
+    invariant every done in numbering.episodes[..at] {
+      is_reshaped(rows, self, done, extent_of(done), before, after)
+    }
+
+    // Otherwise all its windows will weigh 1, which takes no row.
+    if @starting != 1 or (before.length == after.length and @rows.has(episode)) {
+      row = @reshaped_row(episode, extent_of(episode), before, after, limit)
+      if row.ranks.count() > 0 { rows.entries[episode] = row }
+    }
+  }
+
+  @rows = rows
+  @limit = limit
+  proof totals_fit(@rows, @limit, numbering)
+  @totals = totals_of(@rows, numbering)
+}
+
+fn WeightTable.reshaped_row(
+  self,
+  episode: Size,
+  extent: Extent?,
+  before: Shape,
+  after: Shape,
+  limit: Int,
+) -> Row {
+  proved require can_weigh(valid_ranks(extent, after).count(), limit)
+  proved require @starting <= limit and if before.length == after.length { @limit == limit }
+  claim result.ranks == valid_ranks(extent, after) and result.limit == limit
+  claim every rank: Int {
+    if result.get(rank) is some(weight) {
+      weight == @reshaped_weight(episode, extent, before, after, rank)
+    }
+  }
+
+  Row(
+    valid_ranks(extent, after),
+    limit,
+    rank => @reshaped_weight(episode, extent, before, after, rank),
+  )
+}
+
+// The weight of the window that has this rank under the new shape. One that was valid before, with
+// the same start and length, keeps its weight.
+fn WeightTable.reshaped_weight(
+  self,
+  episode: Size,
+  extent: Extent?,
+  before: Shape,
+  after: Shape,
+  rank: Int,
+) -> Int {
+  if before.length == after.length
+      and valid_ranks(extent, after).has(rank)
+      and rank_of_start(start_of_rank(rank, after), extent, before) is some(was) {
+    @get(episode, was)
+  } else {
+    @starting
+  }
 }
 
 // Catches up with a new capacity, which gives a new limit and can only have taken windows away.

@@ -64,21 +64,3 @@ proof fn only_one_episode_gains<Step: Owned>(
     }
   }
 }
-
-// Under the new shape, `rows` gives each of this episode's windows the weight that it should have.
-spec fn is_recut<Step: Owned>(
-  rows: LeanMap<Row>,
-  weights: WeightTable,
-  number: Size,
-  store: Store<Step>,
-  before: Shape,
-  after: Shape,
-) -> Bool {
-  extent = store.extent(store.id(number))
-  every rank: Int {
-    if valid_ranks(extent, after).has(rank) {
-      (rows.get(number)?.get(rank) else 1)
-        == recut_weight(weights, number, extent, before, after, rank)
-    }
-  }
-}

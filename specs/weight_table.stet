@@ -98,6 +98,23 @@ pub spec fn WeightTable.has_changed_only(
   }
 }
 
+// Under the new shape, `rows` gives each of this episode's windows the weight that it should have.
+pub spec fn is_reshaped(
+  rows: LeanMap<Row>,
+  table: WeightTable,
+  episode: Size,
+  extent: Extent?,
+  before: Shape,
+  after: Shape,
+) -> Bool {
+  every rank: Int {
+    if valid_ranks(extent, after).has(rank) {
+      (rows.get(episode)?.get(rank) else 1)
+        == table.reshaped_weight(episode, extent, before, after, rank)
+    }
+  }
+}
+
 // An episode's windows lie end to end, from its own first point to the next episode's.
 pub proof fn points_are_in_order(weights: WeightTable, at: Int, offset: Int, numbering: Numbering) {
   require weights.follows(numbering), 0 <= at < numbering.episodes.size
