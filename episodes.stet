@@ -18,7 +18,7 @@ import ./row { Row, can_weigh }
 import ./shape as shapes { Ranks, first_rank, rank_of_start, start_of_rank, valid_ranks }
 import ./store as stores { Episode, Store }
 import ./tally { prefix, sum_fits }
-import ./weight_table { WeightTable, points_are_in_order }
+import ./weight_table { WeightTable, is_reshaped, points_are_in_order }
 
 pub type Shape = shapes.Shape
 pub type BadShape = shapes.BadShape
@@ -117,6 +117,10 @@ pub fn Ring.set_shape(edit self, shape: Shape) fails BadCapacity | StartingWeigh
     identical(self, old self)
   }
 
+  claim @carries_weights(old self) by {
+    if succeeds { starts_carry_weights(old self, self) }
+  }
+
   check_capacity(@capacity(), shape)
   limit = limit_for(@capacity(), shape)
   starting = @starting_weight()
@@ -160,6 +164,7 @@ pub fn Ring.set_capacity(edit self, capacity: Int) -> ignorable Size
   if heaviest > limit { fail WeightTooLarge { weight: heaviest, limit } }
 
   evicted = @store.set_capacity(capacity)
+  proof only_one_episode_gains(old @store, @store, none, @shape)
   @numbering = renumbered(@numbering, @store, @shape)
   prove every number: Size {
     can_weigh(ranks_of_episode(number, @store, @shape).count(), limit)
@@ -211,7 +216,8 @@ pub fn Ring.open(edit self) -> EpisodeId {
 
   @drop_forgotten_episodes()
   episode = @store.open()
-  @weights.add_episode(episode.number, edit @numbering)
+  @numbering.push(episode.number, 0)
+  @weights.follow_new_episode(@numbering)
   episode
 }
 
@@ -238,8 +244,12 @@ pub fn Ring.append(edit self, episode: EpisodeId, take step: Step) fails NotOpen
   proof right_counts_are_limited(@numbering, @store, @shape)
   victim = @store.append(episode, step)
 
-  // This step shortens a proof that each user's release repeats.
+  // These steps shorten a proof that each user's release repeats.
   prove if victim is some(other) { (old self).extent(other) is not none }
+  prove every number: Size {
+    id = @store.id(number)
+    id == episode or victim == id or @store.extent(id) == (old self).extent(id)
+  }
 
   // The evicted windows are taken away first, or the total could overflow in between.
   if victim is some(other) and other != episode {

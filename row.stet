@@ -124,15 +124,19 @@ pub fn Row.slide(edit self, ranks: Ranks, fresh: Int) {
 }
 
 // Takes a new limit, and keeps only the windows in `ranks`, with no room for those that have gone.
+// They're all in the row already, since a new capacity makes no window.
 pub fn Row.trim(edit self, ranks: Ranks, limit: Int) {
   proved require can_weigh(ranks.count(), limit)
-  proved require every rank: Int { (@get(rank) else 1) <= limit }
+  proved require every rank in ranks.first..ranks.end {
+    @get(rank) is some(weight) and weight <= limit
+  }
+
   claim @is_trimmed(old self, ranks, limit)
 
   if ranks == @ranks and @base == ranks.first {
     @limit = limit
   } else {
-    self = Row(ranks, limit, rank => @get(rank) else 1)
+    self = Row(ranks, limit, rank => @get(rank) else never)
   }
 }
 
@@ -140,7 +144,7 @@ pub fn Row.trim(edit self, ranks: Ranks, limit: Int) {
 pub spec fn Row.is_trimmed(self, before: Row, ranks: Ranks, limit: Int) -> Bool {
   @ranks == ranks
     and @limit == limit
-    and every rank in ranks.first..ranks.end { @get(rank) == (before.get(rank) else 1) }
+    and every rank in ranks.first..ranks.end { @get(rank) == before.get(rank) }
 }
 
 // The sum of the weights before this rank.

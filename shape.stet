@@ -90,7 +90,7 @@ pub fn first_rank(extent: Extent, shape: Shape) -> Int {
 }
 
 pub fn start_of_rank(rank: Int, shape: Shape) -> Int {
-  proved require 0 <= rank * shape.stride <= Int.max_value()
+  require 0 <= rank * shape.stride <= Int.max_value()
 
   rank * shape.stride - shape.pad_before
 }

@@ -31,6 +31,14 @@ fn recount<Step: Owned>(
   proved require store.owns(episode) and numbering.episodes.has(episode.number)
   proved require can_number(store, shape) and others_are_limited(numbering, episode, store, shape)
   proved require weights.follows(numbering) and weights.limit == limit_for(store.capacity, shape)
+  claim weights.follows(numbering) and weights.limit == old weights.limit
+  claim numbering.episodes == old numbering.episodes
+  claim weights.has_changed_only(
+    old weights,
+    episode.number,
+    valid_ranks(store.extent(episode), shape),
+  )
+  claim if weights.rows.has(episode.number) { store.extent(episode) is not none }
   claim every number: Size {
     every rank: Int {
       if ranks_of_episode(number, store, shape).has(rank) {

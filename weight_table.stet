@@ -128,15 +128,11 @@ pub fn WeightTable.ensure_row(edit self, episode: Size, ranks: Ranks, numbering:
   if @totals is none { @totals = totals_of(@rows, numbering) }
 }
 
-// Adds an episode that has no windows yet, both here and to the numbering.
-pub fn WeightTable.add_episode(edit self, episode: Size, edit numbering: Numbering) {
-  proved require @follows(numbering) and not @rows.has(episode)
-  proved require every listed in numbering.episodes { listed < episode }
+// Catches up with a numbering that has gained an episode, which has no windows yet.
+pub fn WeightTable.follow_new_episode(edit self, numbering: Numbering) {
+  proved require @follows_all_but_newest(numbering)
   claim @follows(numbering) and identical(@rows, old @rows)
-  claim numbering.episodes == old numbering.episodes + [episode]
-  claim numbering.counts() == (old numbering).counts() + [0]
 
-  numbering.push(episode, 0)
   if edit @totals is some(totals) { totals.push(0) }
 }
 
@@ -252,7 +248,7 @@ fn WeightTable.reshaped_row(
 
 // The weight of the window that has this rank under the new shape. One that was valid before, with
 // the same start and length, keeps its weight.
-fn WeightTable.reshaped_weight(
+pub fn WeightTable.reshaped_weight(
   self,
   episode: Size,
   extent: Extent?,
@@ -282,6 +278,12 @@ pub fn WeightTable.follow_new_capacity(
   proved require every episode: Size { can_weigh(kept_ranks(episode).count(), limit) }
   proved require every episode: Size {
     every rank: Int { @get(episode, rank) <= limit }
+  }
+
+  proved require every episode, row in @rows.entries {
+    every rank: Int {
+      if kept_ranks(episode).has(rank) { row.ranks.has(rank) }
+    }
   }
 
   proved require every at, listed in numbering.episodes {
@@ -333,8 +335,10 @@ fn WeightTable.remove_row(edit self, episode: Size) {
 
 fn trim_rows(edit rows: LeanMap<Row>, limit: Int, kept_ranks: pure fn(Size) -> Ranks) {
   proved require every episode: Size { can_weigh(kept_ranks(episode).count(), limit) }
-  proved require every _, row in rows.entries {
-    every rank: Int { (row.get(rank) else 1) <= limit }
+  proved require every episode, row in rows.entries {
+    every rank: Int {
+      if kept_ranks(episode).has(rank) { row.get(rank) is some(weight) and weight <= limit }
+    }
   }
 
   claim every episode: Size {

@@ -64,3 +64,33 @@ proof fn only_one_episode_gains<Step: Owned>(
     }
   }
 }
+
+// A new shape gives a window another rank, but its start still leads to the one that it had.
+proof fn starts_carry_weights<Step: Owned>(before: Ring<Step>, after: Ring<Step>) {
+  require identical(after.store, before.store)
+  require every number in after.numbering.episodes {
+    is_reshaped(
+      after.weights.rows,
+      before.weights,
+      number,
+      after.store.extent(after.store.id(number)),
+      before.shape,
+      after.shape,
+    )
+  }
+
+  claim after.carries_weights(before)
+
+  prove every handle: Handle {
+    if after.weight(handle) is some(weight) {
+      weight == (before.weight(handle) else before.starting_weight())
+    }
+  } by {
+    extent = after.extent(handle.episode)
+    if rank_of_handle(handle, extent, after.shape) is some(rank) {
+      prove after.weights.get(handle.episode.number, rank) == before.weights.reshaped_weight(
+        handle.episode.number, extent, before.shape, after.shape, rank,
+      )
+    }
+  }
+}

@@ -38,16 +38,31 @@ pub spec fn WeightTable.first_point(self, at: Int, offset: Int, numbering: Numbe
 
 // The rows and the totals are up to date with this numbering.
 pub spec fn WeightTable.follows(self, numbering: Numbering) -> Bool {
-  @follows_except(-1, numbering)
+  @follows_except(none, numbering)
 }
 
-pub spec fn WeightTable.follows_except(self, stale: Int, numbering: Numbering) -> Bool {
+// The same, but for one episode whose row and total may be stale.
+pub spec fn WeightTable.follows_except(self, stale: Size?, numbering: Numbering) -> Bool {
   can_weigh(numbering.total(), @limit)
     and if @totals is some(totals) {
       totals.counts.size == numbering.episodes.size and every at, listed in numbering.episodes {
-        listed == stale
+        stale == listed
           or (row_fits(at, @rows, numbering)
             and totals.counts[at] == total_at(at, @rows, numbering))
+      }
+    }
+}
+
+// The same, but for the newest episode, which has no windows, no row and no total yet.
+pub spec fn WeightTable.follows_all_but_newest(self, numbering: Numbering) -> Bool {
+  newest = numbering.episodes.size - 1
+  newest >= 0
+    and numbering.counts()[newest] == 0
+    and not @rows.has(numbering.episodes[newest])
+    and can_weigh(numbering.total(), @limit)
+    and if @totals is some(totals) {
+      totals.counts.size == newest and every at in 0..newest {
+        row_fits(at, @rows, numbering) and totals.counts[at] == total_at(at, @rows, numbering)
       }
     }
 }
