@@ -195,6 +195,7 @@ pub fn WeightTable.follow_new_shape(
   }
 
   proof each_count_can_be_weighed(numbering, limit)
+  may_keep_weights = before.length == after.length and @are_stored()
   var rows = LeanMap<Row>.new()
   for at, episode in numbering.episodes {
     invariant have_limit(rows, limit) and every number: Size {
@@ -210,7 +211,7 @@ pub fn WeightTable.follow_new_shape(
     }
 
     // Otherwise all its windows will weigh 1, which takes no row.
-    if @starting != 1 or (before.length == after.length and @rows.has(episode)) {
+    if @starting != 1 or (may_keep_weights and @rows.has(episode)) {
       row = @reshaped_row(episode, extent_of(episode), before, after, limit)
       if row.ranks.count() > 0 { rows.entries[episode] = row }
     }
