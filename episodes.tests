@@ -1,46 +1,36 @@
-fn Ring.append_all<Step: Owned + Copy>(edit self, episode: EpisodeId, steps: [Step]) {
-  for step in steps { @append(episode, step) }
-}
-
-// The episode's number and the start of each window, by index.
-fn places(ring: Ring<Int>) -> List<(Int, Int)> {
-  List.filled_by(ring.window_count(), index => {
-    handle = ring.locate(index) else panic("the index is in range")
-    (Int(handle.episode.number), handle.start)
-  })
-}
+import ./tests/rings { append_all, places }
 
 test "windows are numbered by episode and then by start, however their steps arrived" {
   var ring = Ring<Int>.new(10, Shape(2))
   a = ring.open()
   b = ring.open()
   for episode in [b, a, b, b, a, a] { ring.append(episode, 0) }
-  expect places(ring) == [(0, 0), (0, 1), (1, 0), (1, 1)]
+  expect places(ring) == [(a, 0), (a, 1), (b, 0), (b, 1)]
   expect ring.locate(each(Int.min_value(), -1, 4, Int.max_value())) is none
 }
 
 test "one producer's append can take a window from another" {
   var ring = Ring<Int>.new(3, Shape(2, pad_before: 1))
   a = ring.open()
-  ring.append_all(a, [1, 2, 3])
-  expect places(ring) == [(0, -1), (0, 0), (0, 1)]
+  append_all(edit ring, a, [1, 2, 3])
+  expect places(ring) == [(a, -1), (a, 0), (a, 1)]
   b = ring.open()
   ring.append(b, 9)
-  expect places(ring) == [(0, 1), (1, -1)]
+  expect places(ring) == [(a, 1), (b, -1)]
 }
 
 test "finishing adds the padded windows at the end, and abandoning doesn't" {
   var ring = Ring<Int>.new(10, Shape(2, pad_after: 1))
   a = ring.open()
   b = ring.open()
-  for episode in [a, b] { ring.append_all(episode, [1, 2]) }
-  expect places(ring) == [(0, 0), (1, 0)]
+  for episode in [a, b] { append_all(edit ring, episode, [1, 2]) }
+  expect places(ring) == [(a, 0), (b, 0)]
   ring.finish(a)
   ring.abandon(b)
   expect ring.abandon(a) fails NotOpen { .. }
   expect ring.finish(b) fails NotOpen { .. }
   expect ring.append(each(a, b), 3) fails NotOpen { .. }
-  expect places(ring) == [(0, 0), (0, 1), (1, 0)]
+  expect places(ring) == [(a, 0), (a, 1), (b, 0)]
 }
 
 test "NotOpen names the episode that was refused" {
@@ -92,7 +82,7 @@ test "a ring that has exactly 2^63 - 1 windows can take another step" {
 test "a window that's longer than its episode is padded and masked at both ends" {
   var ring = Ring<Text>.new(10, Shape(4, pad_before: 1, pad_after: 1))
   episode = ring.open()
-  ring.append_all(episode, ["a", "b"])
+  append_all(edit ring, episode, ["a", "b"])
   expect ring.window(0) is none
   ring.finish(episode)
   expect ring.window(0)?.steps == ["a", "a", "b", "b"]
@@ -104,7 +94,7 @@ test "a window that's longer than its episode is padded and masked at both ends"
 test "a handle follows its window as the indexes move, until one of its steps is evicted" {
   var ring = Ring<Int>.new(3, Shape(2))
   episode = ring.open()
-  ring.append_all(episode, [10, 11, 12])
+  append_all(edit ring, episode, [10, 11, 12])
   window = ring.window(1) else panic("there are two windows")
   ring.append(episode, 13)
   expect ring.window(0) == window and ring.fetch(window.handle) == window
@@ -132,8 +122,8 @@ test "a ring finds nothing by another ring's handle, and refuses its episodes" {
   var training = Ring<Int>.new(4, Shape(2)), validation = Ring<Int>.new(4, Shape(2))
   trained = training.open()
   validated = validation.open()
-  training.append_all(trained, [1, 2])
-  validation.append_all(validated, [101, 102])
+  append_all(edit training, trained, [1, 2])
+  append_all(edit validation, validated, [101, 102])
   handle = training.locate(0) else panic("there's one window")
   expect validation.fetch(handle) is none and validation.is_evicted(handle)
   expect validation.locate(0) != handle and trained != validated
@@ -148,7 +138,7 @@ test "a ring finds nothing by another ring's handle, and refuses its episodes" {
 test "a duplicate has the same windows, and neither ring answers for the other" {
   var ring = Ring<Int>.new(2, Shape(2))
   episode = ring.open()
-  ring.append_all(episode, [1, 2])
+  append_all(edit ring, episode, [1, 2])
   var twin = ring.duplicate()
   window = twin.window(0) else panic("there's one window")
   expect window.steps == [1, 2]
@@ -163,7 +153,7 @@ test "a duplicate has the same windows, and neither ring answers for the other" 
 test "a duplicate's open episode can go on, though it has no window yet" {
   var ring = Ring<Int>.new(10, Shape(4, pad_after: 1))
   episode = ring.open()
-  ring.append_all(episode, [1, 2])
+  append_all(edit ring, episode, [1, 2])
   var twin = ring.duplicate()
   resumed = twin.find_episode(episode.number) else panic("the duplicate has this episode")
   twin.append(resumed, 3)
@@ -186,7 +176,7 @@ test "a steady turnover of episodes needs no more bookkeeping, even behind one t
   steps = each(0, 1)
   for _ in 0..1000 {
     episode = ring.open()
-    ring.append_all(episode, List.filled(steps, 0))
+    append_all(edit ring, episode, List.filled(steps, 0))
     ring.finish(episode)
     expect ring.store.episodes.size() <= 5 and ring.numbering.episodes.size <= 11
   }
@@ -198,7 +188,7 @@ test "a steady turnover of episodes needs no more bookkeeping, even behind one t
 test "a new shape cuts the stored steps again, and old handles keep their windows" {
   var ring = Ring<Int>.new(200, Shape(2, pad_before: 1))
   episode = ring.open()
-  ring.append_all(episode, [1, 2, 3, 4, 5])
+  append_all(edit ring, episode, [1, 2, 3, 4, 5])
   handle = ring.locate(0) else panic("there are five windows")
   ring.set_shape(Shape(3, stride: 2))
   expect ring.set_shape(Shape(1 << 56)) fails BadCapacity { .. }

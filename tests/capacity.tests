@@ -1,28 +1,7 @@
 // Changing the capacity of a ring that's in use, as a user of the package sees it.
 
-import episodes { BadCapacity, BadWeight, EpisodeId, Extent, Handle, Ring, Shape, WeightTooLarge }
-
-fn add_episode(edit ring: Ring<Int>, steps: [Int]) -> ignorable EpisodeId {
-  episode = ring.open()
-  for step in steps { ring.append(episode, step) }
-  episode
-}
-
-fn handles(ring: Ring<Int>) -> List<Handle> {
-  List.filled_by(ring.window_count(), index => ring.locate(index) else panic("it's in range"))
-}
-
-fn places(ring: Ring<Int>) -> List<(EpisodeId, Int)> {
-  handles(ring).map(handle => (handle.episode, handle.start))
-}
-
-fn windows(ring: Ring<Int>) -> List<List<Int>> {
-  handles(ring).map(handle => ring.fetch(handle, :constant(0))?.steps else panic("it's valid"))
-}
-
-fn weights(ring: Ring<Int>) -> List<Int> {
-  handles(ring).map(handle => ring.weight(handle) else panic("a valid window has a weight"))
-}
+import episodes { BadCapacity, BadWeight, Extent, Ring, Shape, WeightTooLarge }
+import ./rings { add_episode, handles, places, weights, windows }
 
 fn ring_of_four_steps() -> Ring<Int> {
   var ring = Ring<Int>.new(4, Shape(2))
@@ -73,7 +52,7 @@ test "windows that stay keep their handles and weights, and those that go never 
     }
 
     expect handles(ring) == kept[2..]
-    expect windows(ring) == [[20, 30, 40], [30, 40, 0]] and weights(ring) == [4, 5]
+    expect windows(ring, :constant(0)) == [[20, 30, 40], [30, 40, 0]] and weights(ring) == [4, 5]
   }
 }
 

@@ -1,20 +1,7 @@
 // Worked cases that each bring several rules together, as a user of the package sees them.
 
-import episodes { EpisodeId, Handle, Ring, Shape }
-
-fn add_episode(edit ring: Ring<Int>, steps: [Int]) -> ignorable EpisodeId {
-  episode = ring.open()
-  for step in steps { ring.append(episode, step) }
-  episode
-}
-
-fn handles(ring: Ring<Int>) -> List<Handle> {
-  List.filled_by(ring.window_count(), index => ring.locate(index) else panic("it's in range"))
-}
-
-fn windows(ring: Ring<Int>) -> List<List<Int>> {
-  handles(ring).map(handle => ring.fetch(handle)?.steps else panic("it's valid"))
-}
+import episodes { Ring, Shape }
+import ./rings { add_episode, add_episode_of_length, handles, windows }
 
 test "a shape that allows padding gives a new window only to the finished episode" {
   var ring = Ring<Int>.new(10, Shape(2))
@@ -72,7 +59,7 @@ test "handles are equal under different strides, but not under different lengths
 test "a weight lasts through a lower capacity, a higher one and a duplicate that grows" {
   var ring = Ring<Int>.new(100, Shape(2))
   ring.set_starting_weight(2)
-  episode = add_episode(edit ring, List.filled_by(100, step => step))
+  episode = add_episode_of_length(edit ring, 100)
   expect ring.set_weight(handles(ring)[90], 7)
   expect ring.set_capacity(20) == 80
   expect ring.set_capacity(1000) == 0

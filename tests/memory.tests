@@ -2,6 +2,7 @@
 
 import episodes { EpisodeId, Ring, Shape }
 import ./heap { Large, Phase, Producers, Traffic, heap_with, large, metered, rising_at_most }
+import ./rings { add_finished_episodes }
 
 // The heap of a ring of open episodes once it's cut to `capacity`, `at_a_time` steps in each call,
 // and again after its producers have gone on.
@@ -128,19 +129,11 @@ test "producers that go on between small cuts don't bring the size back" {
   )
 }
 
-fn add_episodes(edit ring: Ring<Int>, count: Int, length: Int) {
-  for _ in 0..count {
-    episode = ring.open()
-    for step in 0..length { ring.append(episode, step) }
-    ring.finish(episode)
-  }
-}
-
 test "cutting a tenth of many weighted episodes raises the memory by a tenth at most" {
   metered(() => {
     var ring = Ring<Int>.new(100_000, Shape(32))
     ring.set_starting_weight(2)
-    add_episodes(edit ring, 100, 1000)
+    add_finished_episodes(edit ring, 100, 1000)
     rising_at_most(heap_with(ring) / 10, () => expect ring.set_capacity(90_000) == 10_000)
     expect ring.window_count() == 87_210 and ring.total_weight() == 174_420
   })
@@ -211,8 +204,8 @@ test "a deep cut copies none of the steps or episodes that it goes on to evict" 
 fn heap_after_long_episodes(short_episodes: Int) -> Int {
   metered(() => {
     var ring = Ring<Int>.new(20_000, Shape(1))
-    add_episodes(edit ring, short_episodes, 1)
-    add_episodes(edit ring, 60, 1000)
+    add_finished_episodes(edit ring, short_episodes, 1)
+    add_finished_episodes(edit ring, 60, 1000)
     expect ring.window_count() == 20_000
     heap_with(ring)
   })
@@ -291,7 +284,7 @@ test "a ring stays within the bound while its episodes dwindle and it gives thei
     var ring = Ring<Int>.new(4105, Shape(1))
     ring.set_starting_weight(2)
     long = ring.open()
-    add_episodes(edit ring, 4105, 1)
+    add_finished_episodes(edit ring, 4105, 1)
     ring.set_starting_weight(1)
     for episodes in reverse 1..=4105 {
       most = most_heap(4105, 8, episodes + 1, weighted_windows: episodes)
@@ -334,9 +327,9 @@ fn heap_after_turnover(made_at: Int, weight: Int, is_duplicated: Bool) -> Int {
   metered(() => {
     var ring = Ring<Int>.new(made_at, Shape(1))
     ring.set_starting_weight(weight)
-    add_episodes(edit ring, 1000, 1)
+    add_finished_episodes(edit ring, 1000, 1)
     if is_duplicated { ring = ring.duplicate() }
-    add_episodes(edit ring, 1000, 1)
+    add_finished_episodes(edit ring, 1000, 1)
     ring.set_capacity(750)
     heap_with(ring)
   })

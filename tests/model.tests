@@ -196,10 +196,10 @@ type Capacity = Int where 1 <= it <= 16
 type Weight = Int where 0 <= it <= 4
 type Producer = Int where 0 <= it < 3
 
-// Every draw gives valid settings, and every small setting has a draw.
-data Draw { length: Small, stride: Small, before: Small, after: Small }
+// Four numbers that a test generates. Any four give valid settings, and all small settings arise.
+data AnyShape { length: Small, stride: Small, before: Small, after: Small }
 
-fn Draw.settings(self) -> Settings {
+fn AnyShape.settings(self) -> Settings {
   Settings {
     length: @length,
     stride: @stride,
@@ -209,13 +209,13 @@ fn Draw.settings(self) -> Settings {
 }
 
 // A producer opens a new episode whenever it closes one. `append_to_any` may pick a closed one, and
-// `weigh_any` a window that's no longer valid. `recut` is a new shape of the same length.
+// `weigh_any` a window that's no longer valid.
 type Action =
   | append(Producer, Small)
   | append_to_any(u8)
   | close(Producer, Bool)
-  | reshape(Draw)
-  | recut(Draw)
+  | reshape(AnyShape)
+  | reshape_at_same_length(AnyShape)
   | resize(Capacity)
   | duplicate
   | weigh(u8, Weight)
@@ -229,10 +229,10 @@ fn play(capacity: Int, settings: Settings, actions: [Action]) {
     match action {
       :append(producer, count) => for _ in 0..count { pair.append(runs[producer]) }
       :append_to_any(pick) => pair.append(Int(pick) % pair.ids.size)
-      :reshape(draw) => pair.reshape(draw.settings())
-      :recut(draw) => {
+      :reshape(shape) => pair.reshape(shape.settings())
+      :reshape_at_same_length(shape) => {
         length = Small(pair.model.settings.length)
-        pair.reshape(Draw { ..draw, length }.settings())
+        pair.reshape(AnyShape { ..shape, length }.settings())
       }
       :resize(steps) => pair.resize(steps)
       :duplicate => pair.duplicate()
@@ -254,8 +254,8 @@ fn play(capacity: Int, settings: Settings, actions: [Action]) {
   }
 }
 
-test "it agrees with the model" (capacity: Capacity, draw: Draw, actions: List<Action>) {
-  play(capacity, draw.settings(), actions)
+test "it agrees with the model" (capacity: Capacity, shape: AnyShape, actions: List<Action>) {
+  play(capacity, shape.settings(), actions)
 }
 
 test "it agrees through a long run, in which one slow episode outlives many others" {

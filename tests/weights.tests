@@ -1,26 +1,10 @@
 // Weights, as a user of the package sees them.
 
-import episodes { BadCapacity, BadWeight, EpisodeId, Handle, Ring, Shape, StartingWeightTooLarge }
-
-fn add_episode(edit ring: Ring<Int>, steps: [Int]) -> ignorable EpisodeId {
-  episode = ring.open()
-  for step in steps { ring.append(episode, step) }
-  episode
-}
-
-fn handle_at(ring: Ring<Int>, index: Int) -> Handle {
-  ring.locate(index) else panic("the index is in range")
-}
-
-fn weights(ring: Ring<Int>) -> List<Int> {
-  List.filled_by(
-    ring.window_count(),
-    index => ring.weight(handle_at(ring, index)) else panic("a valid window has a weight"),
-  )
-}
+import episodes { BadCapacity, BadWeight, Ring, Shape, StartingWeightTooLarge }
+import ./rings { add_episode, handle_at, weights }
 
 // The episode's number and the start of the window at each point.
-fn places(ring: Ring<Int>) -> List<(Int, Int)> {
+fn owners_of_points(ring: Ring<Int>) -> List<(Int, Int)> {
   List.filled_by(ring.total_weight(), point => {
     handle = ring.locate_point(point) else panic("the point is in range")
     (Int(handle.episode.number), handle.start)
@@ -55,7 +39,7 @@ test "weights add up, and leave the indexes alone" {
 
 test "each window owns as many points as its weight" {
   ring = weighted_ring()
-  expect places(ring) == [(0, -1), (0, 0), (0, 0), (0, 0), (0, 0), (0, 0), (0, 2)]
+  expect owners_of_points(ring) == [(0, -1), (0, 0), (0, 0), (0, 0), (0, 0), (0, 0), (0, 2)]
   expect ring.locate_point(each(Int.min_value(), -1, 7, Int.max_value())) is none
 }
 
@@ -122,7 +106,7 @@ test "a window takes the starting weight of the moment that it becomes valid" {
   ring.finish(a)
   ring.abandon(b)
   expect ring.total_weight() == 18
-  expect places(ring)
+  expect owners_of_points(ring)
     == [(0, 0)] + List.filled(4, (0, 1)) + List.filled(9, (0, 2)) + List.filled(4, (1, 0))
 }
 

@@ -3,6 +3,7 @@
 
 import episodes { Ring, Shape }
 import runtime
+import ./rings { add_episode_of_length }
 
 // The large size is 64 times the small one, but its logarithm is less than twice the small one's.
 const small = 256
@@ -23,22 +24,21 @@ fn empty_ring(capacity: Int) -> Ring<Int> {
   Ring<Int>.new(capacity, Shape(2, pad_before: 1, pad_after: 1))
 }
 
-fn add_episode(edit ring: Ring<Int>, steps: Int) {
-  episode = ring.open()
-  for step in 0..steps { ring.append(episode, step) }
+fn add_closed_episode(edit ring: Ring<Int>, length: Int) {
+  episode = add_episode_of_length(edit ring, length)
   if episode.number % 3 == 0 { ring.abandon(episode) } else { ring.finish(episode) }
 }
 
 fn ring_of_episodes(count: Int) -> Ring<Int> {
   var ring = empty_ring(count)
-  for _ in 0..count { add_episode(edit ring, 1) }
+  for _ in 0..count { add_closed_episode(edit ring, 1) }
   ring
 }
 
 // This runs long enough to pay for dropping the forgotten episodes from the numbering.
 fn turnover_work(episodes: Int) -> Int {
   var ring = ring_of_episodes(episodes)
-  mean_work(2 * episodes, _ => add_episode(edit ring, 1))
+  mean_work(2 * episodes, _ => add_closed_episode(edit ring, 1))
 }
 
 test "opening, appending and closing take logarithmic work" {
@@ -77,8 +77,8 @@ test "a new shape takes linear work" {
 
 fn draining_work_per_step(steps: Int) -> Int {
   var ring = empty_ring(steps)
-  add_episode(edit ring, steps)
-  mean_work(1, _ => add_episode(edit ring, 2 * steps)) / steps
+  add_closed_episode(edit ring, steps)
+  mean_work(1, _ => add_closed_episode(edit ring, 2 * steps)) / steps
 }
 
 test "evicting a step takes no more work from a long episode" {
@@ -89,7 +89,7 @@ test "evicting a step takes no more work from a long episode" {
 fn ring_of_steps(steps: Int, is_one_episode: Bool) -> Ring<Int> {
   if not is_one_episode { return ring_of_episodes(steps) }
   var ring = empty_ring(steps)
-  add_episode(edit ring, steps)
+  add_closed_episode(edit ring, steps)
   ring
 }
 
@@ -111,7 +111,7 @@ test "finding a point, and reading and setting a weight, take logarithmic work" 
 fn weighted_turnover_work(steps: Int, episode_length: Int) -> Int {
   var ring = empty_ring(steps)
   ring.set_starting_weight(2)
-  mean_work(3 * steps / episode_length, _ => add_episode(edit ring, episode_length))
+  mean_work(3 * steps / episode_length, _ => add_closed_episode(edit ring, episode_length))
     / episode_length
 }
 
@@ -124,10 +124,10 @@ test "a weighted ring takes logarithmic work for each step, in tiny episodes or 
 fn reopening_work(steps: Int) -> Int {
   var ring = empty_ring(steps)
   ring.set_starting_weight(2)
-  add_episode(edit ring, steps)
+  add_closed_episode(edit ring, steps)
   mean_work(100, turn => {
     ring.set_starting_weight(turn % 3)
-    add_episode(edit ring, 0)
+    add_closed_episode(edit ring, 0)
   })
 }
 
