@@ -122,7 +122,7 @@ Windows are numbered in the order that their episodes were opened, and then by t
 - An index can mean another window after any change. To remember a window, keep its handle.
 - A handle or an `EpisodeId` works only with the ring that it came from. Any other reports the handle as evicted, and the episode as `NotOpen`.
 - Close every episode. An open one keeps a small record even when all its steps are evicted.
-- Tasks can share a ring through a port, as in `shared port Replay = Ring<Int> { open, append, finish, window_count, window, draw_batch, set_weight, set_capacity }`. Don't wait between counting and fetching, and always pass `fill`, since a port has no defaults. tests/producers.tests shows how. With a `locked port`, another core can run between the two calls, so be ready for none.
+- Tasks can share a ring through a port, as in `shared port Replay = Ring<Int> { open, append, finish, window_count, window, draw_batch, set_weight, set_capacity }`. Don't wait between counting and fetching, and always pass `fill`, since a port has no defaults. tests/sharing.tests shows how. With a `locked port`, another core can run between the two calls, so be ready for none.
 
 ## Cost
 `open`, `append`, `finish`, `abandon` and `locate` take amortized time that's logarithmic in the number of episodes, and `set_shape` takes linear time. bench/main.stet times a full ring of a million Ints, with 16 producers and windows of 32:
@@ -216,7 +216,7 @@ So if memory is short and there's one long episode, make one deep cut, since the
 - The whole package agrees with a plain model, in its draws too (tests/model.tests).
 - Draws are independent and in proportion to the weights, a seed repeats them, and a failure gives the right weight and limit (tests/weights.tests).
 - A capacity that's refused gives the right failure (tests/capacity.tests).
-- Tasks can share a ring, and draw, set weights and change the capacity through it (tests/producers.tests).
+- Tasks can share a ring, and draw, set weights and change the capacity through it (tests/sharing.tests).
 - With 64 times as many episodes, a call does less than twice the work on average. For `set_shape`, that's its work for each episode. The same holds with weights, and when one weighted episode is 64 times as long (tests/work.tests).
 - A change of capacity takes linear work, and over many small cuts, giving memory back takes work in proportion to the steps evicted (tests/work.tests). Cutting a million weighted steps to a thousand takes a few seconds at most (test/capacity.sh), and leaves less than a tenth of the memory (test/memory.sh).
 - Nearly 2^63 windows take no memory while their weights don't change (tests/weights.tests), and the 1,000 rounds described under Cost, on one episode, take a few seconds at most (test/million.sh).
