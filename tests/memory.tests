@@ -1,7 +1,8 @@
 // A ring's memory follows what it holds now.
 
 import episodes { EpisodeId, Ring, Shape }
-import ./heap { Large, Phase, Producers, Traffic, heap_with, large, metered, rising_at_most }
+import ./heap { Large, heap_with, large, metered, rising_at_most }
+import ./producers { Phase, Producers, Traffic }
 import ./rings { add_finished_episodes }
 
 // The heap of a ring of open episodes once it's cut to `capacity`, `at_a_time` steps in each call,
