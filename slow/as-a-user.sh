@@ -1,6 +1,7 @@
 #!/bin/sh
 # Adds the package to a new project, as README.md says to, and checks what its user would see.
 set -eu
+. test/readme-examples.sh
 
 package=$PWD
 work=$(mktemp -d)
@@ -16,13 +17,7 @@ cat ../notice
 grep -qF 'has 1 call of `panic`. ' ../notice
 
 echo "The README's examples print what their comments say."
-for heading in Start 'Drawing by weight' 'Changing the capacity'; do
-  sed -n "/^## $heading\$/,/^## /p" "$package/README.md" |
-    sed -n '/^```stet$/,/^```$/p' | grep -v '^```' > src/main.stet
-  sed -n 's|.*Console.print.*  // ||p' src/main.stet > ../expected
-  stet run > ../printed
-  diff ../expected ../printed
-done
+check_readme_examples "$package/README.md" src/main.stet lab/episodes
 
 # A user's release proves some of the package's claims again, for the user's own type of step.
 echo "A program whose steps are records can be released."
