@@ -1,8 +1,9 @@
 // Helpers that count a ring's heap exactly, by running it in a task that has a memory limit.
 
-import episodes { Ring }
+import episodes { Ring, Shape }
 import runtime
 import tasks
+import ./producers { Rig }
 
 const heap_limit = 64 << 20
 
@@ -25,6 +26,35 @@ pub fn heap_with<Step: Owned>(ring: Ring<Step>) -> Int {
   used = heap_limit - heap_left()
   expect used >= 8 * ring.size()
   used
+}
+
+// Makes a ring, puts it through `history`, and returns the heap that it's left with.
+pub fn heap_after<Step: Owned + Copy, E: Copy>(
+  step: Step,
+  capacity: Int,
+  shape: Shape,
+  history: concurrent fn(edit Rig<Step>) fails E,
+) -> Int {
+  most_heap_in_rounds(step, capacity, shape, 1, (edit rig, _) => history(edit rig))
+}
+
+// The same for a history that comes in rounds. Returns the most heap that any of them leaves.
+pub fn most_heap_in_rounds<Step: Owned + Copy, E: Copy>(
+  step: Step,
+  capacity: Int,
+  shape: Shape,
+  rounds: Int,
+  play_round: concurrent fn(edit Rig<Step>, Int) fails E,
+) -> Int {
+  metered(() => {
+    var rig = Rig<Step>.new(step, capacity, shape), most = 0
+    for round in 0..rounds {
+      play_round(edit rig, round)
+      most = max(most, heap_with(rig.ring))
+    }
+
+    most
+  })
 }
 
 // Runs `work` inside `metered`, and fails the test if the heap ever rises by more than `bytes`.
