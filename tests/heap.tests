@@ -2,6 +2,7 @@
 
 import episodes { Ring, Shape }
 import runtime
+import sim
 import tasks
 import ./producers { Rig }
 
@@ -63,4 +64,26 @@ pub fn rising_at_most<E>(bytes: Int, work: fn() fails E) fails E {
   ballast.reserve_exact(heap_left() - bytes)
   work()
   expect ballast.is_empty()  // This use keeps the ballast until now.
+}
+
+// Returns a number of bytes that the heap rises past during `work`, and that's within 1% of its
+// peak. The runtime reports no peak, so this runs `work` under one limit after another.
+pub fn nearly_peak_heap<E: Copy>(work: concurrent fn() fails E) -> Int {
+  sim.allow_panics(64)
+  var too_few = 1, enough = heap_limit / 2
+  while enough - too_few > max(too_few / 100, 1) {
+    bytes = max((too_few * enough).isqrt(), too_few + 1)
+    if fits_in(bytes, work) { enough = bytes } else { too_few = bytes }
+  }
+
+  too_few
+}
+
+fn fits_in<E: Copy>(bytes: Int, work: concurrent fn() fails E) -> Bool {
+  metered(() => rising_at_most(bytes, work)) catch tasks.StopReport(report) {
+    expect report.reason is :memory
+    return false
+  }
+
+  true
 }

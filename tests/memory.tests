@@ -3,7 +3,7 @@
 import episodes { EpisodeId, Ring, Shape }
 import ./heap { Large, heap_after, heap_with, large, metered, most_heap_in_rounds, rising_at_most }
 import ./producers { Phase, Rig, Traffic }
-import ./rings { add_finished_episodes }
+import ./rings { add_episode_of_length, add_finished_episodes }
 
 // With this shape, each step makes one window.
 fn window_per_step() -> Shape { Shape(2, pad_before: 1) }
@@ -150,6 +150,40 @@ test "a duplicate that's cut is about as small as a new ring too" {
     if rig.ring.capacity() == 1000 { rig.duplicate() }
     add_finished_episodes(edit rig.ring, 1000, 1)
     rig.cut_to(750)
+  })
+}
+
+// Lowers the capacity to each of these in turn.
+fn expect_under_a_tenth_left(edit ring: Ring<Int>, capacities: [Int]) {
+  full = heap_with(ring)
+  for capacity in capacities { ring.set_capacity(capacity) }
+  expect heap_with(ring) < full / 10
+}
+
+test "a million weighted steps that are cut to a thousand give their memory back" {
+  metered(() => {
+    var ring = Ring<Int>.new(1_000_000, Shape(32))
+    ring.set_starting_weight(2)
+    add_episode_of_length(edit ring, 1_000_000)
+    expect_under_a_tenth_left(edit ring, [1000])
+  })
+}
+
+test "weighted episodes of one step that are cut to a hundredth give their memory back" {
+  metered(() => {
+    var ring = Ring<Int>.new(10_000, Shape(1))
+    ring.set_starting_weight(2)
+    add_finished_episodes(edit ring, 10_000, 1)
+    expect_under_a_tenth_left(edit ring, [100])
+  })
+}
+
+test "an episode that's cut a step at a time gives its memory back" {
+  capacities = List.filled_by(9900, done => 9999 - done)
+  metered(() => {
+    var ring = Ring<Int>.new(10_000, Shape(1))
+    add_episode_of_length(edit ring, 10_000)
+    expect_under_a_tenth_left(edit ring, capacities)
   })
 }
 
