@@ -219,7 +219,7 @@ So if memory is short and there's one long episode, make one deep cut, since the
 - Tasks can share a ring, and draw, set weights and change the capacity through it (tests/sharing.tests).
 - With 64 times as many episodes, a call does less than twice the work on average. For `set_shape`, that's its work for each episode. The same holds with weights, and when one weighted episode is 64 times as long (tests/work.tests).
 - A change of capacity takes linear work, and over many small cuts, giving memory back takes work in proportion to the steps evicted (tests/work.tests). Cutting a million weighted steps to a thousand takes a few seconds at most (test/capacity.sh), and leaves less than a tenth of the memory (tests/memory.tests).
-- Nearly 2^63 windows take no memory while their weights don't change (tests/weights.tests), and the 1,000 rounds described under Cost, on one episode, take a few seconds at most (test/million.sh).
+- Nearly 2^63 windows take no memory while their weights don't change (tests/weights.tests), and the 1,000 rounds described under Cost, on one episode, take a few seconds at most (test/weighted.sh).
 - An idle or slow episode gives back the memory of its evicted steps, weights give theirs back as their windows go, and a turnover of episodes doesn't add to a ring's memory (tests/turnover.tests).
 - Each bound under Memory holds for the heap of small rings with drawn histories, though a ring's peak between cuts is only tested for three patterns (tests/memory.tests). Nine rings of full size are checked by their resident memory (slow/resident.sh, which has to be run by hand).
 - The examples above print what they say (test/readme.sh). Another project can add the package, run them and make a release (slow/as-a-user.sh, which has to be run by hand).
