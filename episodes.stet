@@ -106,8 +106,8 @@ pub fn Ring.duplicate<Step: Owned + Copy>(self) -> Ring<Step> uses Random {
   }
 }
 
-// Cuts the same steps into other windows, in time that's proportional to the number of episodes, or
-// of windows once weights have been changed. A handle from before still names the window that it
+// Slices the same steps into other windows, in time that's proportional to the number of episodes,
+// or of windows once weights have been changed. A handle from before still names the window that it
 // did, and a window that stays valid keeps its weight.
 pub fn Ring.set_shape(edit self, shape: Shape) fails BadCapacity | StartingWeightTooLarge {
   claim succeeds == (@capacity() * shape.length * max(@starting_weight(), 1) <= Int.max_value())

@@ -4,6 +4,9 @@
 // A container's *room* is how many items it could hold without moving, and doubles whenever it's
 // full. Its *peak* is the most that it has held since it last shrank, so its room is less than
 // twice that. A *cut* is a call that lowers the ring's capacity.
+//
+// The numbering and the rows of weights have no peak. Each is just built afresh once more than half
+// of it is stale.
 
 // A container is sparse, and shrinks, once it's down to a quarter of its peak. By then it has lost
 // three items for each one that has to move. Until then its room is less than 8 times its items, or
@@ -22,8 +25,9 @@ const payback_divisor = 8
 // capacity.
 const regrowth_divisor = 10
 
-// Each regrowth moves the whole episode, so there are only four. One that has outgrown three tenths
-// isn't just wavering, and the last gives it the room that it would have had in a new ring.
+// Each regrowth moves the whole episode, so there are only four. One that has already grown by a
+// tenth three times isn't just wavering, so the last gives it the room that it would have had in a
+// new ring.
 const regrowths_after_cut = 4
 
 // A queue that can give back the room of the items that have left it.

@@ -9,8 +9,8 @@ pub type Status = open | finished | abandoned
 // What's stored of an episode: the positions in `first..end`. Those before `first` were evicted.
 pub data Extent { first: Size, end: Size, status: Status } where first <= end
 
-// How windows are cut. They start at `-pad_before`, and every `stride` positions from there.
-// Padding is shorter than the window, or else some windows would hold no step at all.
+// How an episode is sliced into windows. They start at `-pad_before`, and every `stride` positions
+// from there. Padding is shorter than the window, or else some windows would hold no step at all.
 pub type Shape {
   pub readonly length: Size,
   pub readonly stride: Size,

@@ -32,11 +32,11 @@ test "no window is all padding" {
 test "a window keeps its rank until it's evicted, and no other start has one" {
   shape = Shape(3, stride: 2, pad_before: 1)
   whole = Extent { first: 0, end: 6, status: :open }
-  cut = Extent { first: 2, end: 8, status: :open }
+  later = Extent { first: 2, end: 8, status: :open }
   expect valid_ranks(whole, shape) == Ranks { first: 0, end: 3 }
-  expect valid_ranks(cut, shape) == Ranks { first: 2, end: 4 }
-  expect rank_of_start(-1, whole, shape) == 0 and rank_of_start(1, cut, shape) is none
-  expect rank_of_start(3, whole, shape) == 2 and rank_of_start(3, cut, shape) == 2
+  expect valid_ranks(later, shape) == Ranks { first: 2, end: 4 }
+  expect rank_of_start(-1, whole, shape) == 0 and rank_of_start(1, later, shape) is none
+  expect rank_of_start(3, whole, shape) == 2 and rank_of_start(3, later, shape) == 2
   expect rank_of_start(-1, none, shape) is none
   expect rank_of_start(each(Int.min_value(), -3, -2, 0, 5, Int.max_value()), whole, shape) is none
 }
