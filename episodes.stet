@@ -289,6 +289,8 @@ fn Ring.close(edit self, episode: EpisodeId, status: Status) fails NotOpen {
   require status is not :open
   claim @carries_weights(old self) by {
     only_one_episode_gains(old @store, @store, episode, @shape)
+
+    // Abandoning an episode gives it no window.
     if status is :abandoned
         and (old self).extent(episode) is some(was)
         and @extent(episode) is some(now) {

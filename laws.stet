@@ -22,6 +22,8 @@ pub proof fn every_valid_window_is_numbered(ring: Ring<Int>, episode: EpisodeId,
       and ring.numbering.episodes.find(episode.number) is some(at) {
     offset =
       (start + ring.shape.pad_before) / ring.shape.stride - valid_ranks(extent, ring.shape).first
+
+    // Its start has a valid rank, and each of those has an index.
     shapes.no_start_is_missed(extent, ring.shape, start)
     finds_every_window(ring.numbering, at, offset)
   }

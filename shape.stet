@@ -134,6 +134,7 @@ pub proof fn eviction_adds_no_window(was: Extent, now: Extent, shape: Shape) {
   claim every rank: Int {
     if valid_ranks(now, shape).has(rank) { valid_ranks(was, shape).has(rank) }
   } by {
+    // A start that the shape allows now was allowed before.
     if valid_ranks(now, shape).has(rank) {
       each_start_is_valid(now, shape, rank)
       no_start_is_missed(was, shape, start_of_rank(rank, shape))

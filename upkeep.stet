@@ -33,6 +33,10 @@ fn recount<Step: Owned>(
   proved require weights.follows(numbering) and weights.limit == limit_for(store.capacity, shape)
   claim weights.follows(numbering) and weights.limit == old weights.limit
   claim numbering.episodes == old numbering.episodes
+  claim every at, number in numbering.episodes {
+    numbering.counts()[at] <= most_windows(number, store, shape)
+  }
+
   claim weights.has_changed_only(
     old weights,
     episode.number,

@@ -22,6 +22,7 @@ spec fn others_are_limited<Step: Owned>(
 proof fn count_is_limited<Step: Owned>(number: Size, store: Store<Step>, shape: Shape) {
   claim ranks_of_episode(number, store, shape).count() <= most_windows(number, store, shape)
 
+  // An episode has as many arrivals as stored steps.
   if store.extent(store.id(number)) is some(extent) { shapes.steps_limit_windows(extent, shape) }
 }
 
@@ -88,7 +89,6 @@ proof fn recount_fits<Step: Owned>(
   claim every at, number in numbering.episodes {
     if number == episode.number { sum_fits(numbering.counts().with_item_at(at, count)) }
   } by {
-    count_is_limited(number, store, shape)
     limited_sum_fits(numbering.episodes, numbering.counts().with_item_at(at, count), store, shape)
   }
 }
@@ -105,7 +105,6 @@ proof fn next_count_fits<Step: Owned>(
   spec counts = numbering.counts() + [ranks_of_episode(next, store, shape).count()]
   claim sum_fits(counts)
 
-  count_is_limited(next, store, shape)
   limited_sum_fits(numbering.episodes + [next], counts, store, shape)
 }
 
